@@ -1,0 +1,59 @@
+// Each letter stands for an item and for its key. Returns the arrangement and the order to save.
+fn arranged(items: Str, saved: Str, newcomers: Placement) -> (Text, Text) {
+  arrangement = arrange(items.bytes, letter => letter, saved.bytes, newcomers)
+  (arrangement.items.utf8_lossy(), arrangement.order.utf8_lossy())
+}
+
+test "known items follow the saved order" {
+  expect arranged("abc", "cab", each(Placement.all)) == ("cab", "cab")
+}
+
+test "with nothing saved, the default order stands" {
+  expect arranged("bca", "", each(Placement.all)) == ("bca", "bca")
+}
+
+test "with no items, the saved order is kept" {
+  expect arranged("", each("", "cab"), each(Placement.all)).0 == ""
+  expect arranged("", "cab", each(Placement.all)).1 == "cab"
+}
+
+test "newcomers go first or last, in their default order" {
+  expect arranged("aYbX", "ba", :first) == ("YXba", "YXba")
+  expect arranged("aYbX", "ba", :last) == ("baYX", "baYX")
+}
+
+test "first and last are outside the absent keys too" {
+  expect arranged("aX", "paq", :first) == ("Xa", "Xpaq")
+  expect arranged("aX", "paq", :last) == ("aX", "paqX")
+}
+
+test "an absent item comes back to its place" {
+  (shown, order) = arranged("abX", "bca", :last)
+  expect shown == "baX"
+  expect arranged("abcX", order, :last) == ("bcaX", "bcaX")
+}
+
+test "a key that was saved twice keeps its first place" {
+  expect arranged("abc", "bpabcpa", each(Placement.all)) == ("bac", "bpac")
+}
+
+test "two items with the same key are refused" {
+  expect arranged("abcba", each("", "cb"), each(Placement.all)) fails DuplicateKey {
+    first: 1,
+    second: 3,
+  }
+
+  expect "{DuplicateKey { first: 1, second: 3 }}"
+    == "the items at indexes 1 and 3 have the same key"
+}
+
+data Column { id: Text, width: F64 }
+
+test "whole items are arranged by their keys" {
+  name = Column { id: "name", width: 12.5 }
+  size = Column { id: "size", width: 4.0 }
+  saved: List<Text> = ["size", "owner", "name"]
+  arrangement = arrange([name, size], column => column.id, saved, :last)
+  expect arrangement.items == [size, name]
+  expect arrangement.order == saved
+}

@@ -3,8 +3,10 @@
 
 pub module
 
-// Where the items go that the saved order doesn't mention.
-pub type Placement = first | last
+// Where the newcomers go, which are the items that the saved order doesn't mention. With
+// :after_neighbor, each goes right after the item that's before it in the default order, or first
+// if there's no such item.
+pub type Placement = first | last | after_neighbor
 
 pub data Arrangement<T, K> {
   // The current items, in the order to show them.
@@ -28,7 +30,7 @@ pub fn arrange<T: Copy, K: Key + Copy>(
   items: [T],
   key: fn(T) -> K,
   saved: [K],
-  newcomers: Placement,
+  newcomers: Placement = :after_neighbor,
 ) -> Arrangement<T, K> fails DuplicateKey {
   current = distinct_keys(items.map(key))
   order = updated_order(current, Set.of(saved), newcomers)
@@ -48,9 +50,36 @@ fn distinct_keys<K: Key + Copy>(keys: [K]) -> Set<K> fails DuplicateKey {
 }
 
 fn updated_order<K: Key + Copy>(current: Set<K>, known: Set<K>, newcomers: Placement) -> List<K> {
-  new_keys = current.keys().filter(key => not known.has(key))
   match newcomers {
-    :first => new_keys + known.keys()
-    :last => known.keys() + new_keys
+    :first => new_keys(current, known) + known.keys()
+    :last => known.keys() + new_keys(current, known)
+    :after_neighbor => order_by_neighbors(current, known)
   }
+}
+
+fn new_keys<K: Key + Copy>(current: Set<K>, known: Set<K>) -> List<K> {
+  current.keys().filter(key => not known.has(key))
+}
+
+// In the default order, each run of newcomers is at the start or follows a known key. It keeps that
+// place, so no key is inserted in the middle, and the work is linear.
+fn order_by_neighbors<K: Key + Copy>(current: Set<K>, known: Set<K>) -> List<K> {
+  defaults = current.keys()
+  var order = List<K>()
+  order.extend(defaults[..end_of_run(defaults, known, 0)])
+  for key in known.keys() {
+    order.push(key)
+    if current.position(key) is some(index) {
+      order.extend(defaults[index + 1..end_of_run(defaults, known, index + 1)])
+    }
+  }
+
+  order
+}
+
+// Returns where the run of newcomers that begins at start ends. The run may be empty.
+fn end_of_run<K: Key>(defaults: [K], known: Set<K>, start: Size) -> Size {
+  var end = start
+  while end < defaults.size and not known.has(defaults[end]) { end += 1 }
+  end
 }

@@ -27,6 +27,27 @@ test "first and last are outside the absent keys too" {
   expect arranged("aX", "paq", :last) == ("aX", "paqX")
 }
 
+test "a newcomer follows its default neighbor, wherever that was moved" {
+  expect arranged("aXbcY", "cba", :after_neighbor) == ("cYbaX", "cYbaX")
+}
+
+test "newcomers that are side by side stay together" {
+  expect arranged("aZXYb", "ba", :after_neighbor) == ("baZXY", "baZXY")
+}
+
+test "newcomers with nothing before them go first" {
+  expect arranged("YXab", "pba", :after_neighbor) == ("YXba", "YXpba")
+}
+
+test "an absent key doesn't come between a newcomer and its neighbor" {
+  expect arranged("aXb", "apb", :after_neighbor) == ("aXb", "aXpb")
+}
+
+test "newcomers follow their neighbors unless the caller says otherwise" {
+  expect arrange([1, 2, 3], number => number, [3, 1]).items == [3, 1, 2]
+  expect arrange([1, 2, 3], number => number, [1, 3]).items == [1, 2, 3]
+}
+
 test "an absent item comes back to its place" {
   (shown, order) = arranged("abX", "bca", :last)
   expect shown == "baX"

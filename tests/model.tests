@@ -1,0 +1,74 @@
+// Compares the package with a slow model that's written from the spec's words.
+import saved_order { DuplicateKey, Placement, arrange }
+
+// With so few keys, generated lists often overlap.
+type Id = Int where 0 <= it < 12
+
+fn without_repeats(keys: [Id]) -> List<Id> {
+  var kept = List<Id>()
+  for key in keys { kept.push_unique(key) }
+  kept
+}
+
+// Inserts the newcomers one at a time.
+fn model_order(current: [Id], saved: [Id], newcomers: Placement) -> List<Id> {
+  var order = without_repeats(saved), inserted = 0
+  for index, key in current {
+    if order.has(key) { continue }
+    place = match newcomers {
+      :first => inserted
+      :last => order.size
+      :after_neighbor if index == 0 => 0
+      :after_neighbor => 1 + (order.find(current[index - 1]) else panic("it's placed already"))
+    }
+
+    order.insert(place, key)
+    inserted += 1
+  }
+
+  order
+}
+
+fn expect_model_arrangement(current: [Id], saved: [Id], newcomers: Placement) {
+  arrangement = arrange(current, key => key, saved, newcomers)
+  expect arrangement.order == model_order(current, saved, newcomers)
+  expect arrangement.items == arrangement.order.filter(key => current.has(key))
+  expect arrangement.items.sorted() == current.sorted()
+  for placement in Placement.all {
+    expect arrange(current, key => key, arrangement.order, placement) == arrangement
+  }
+}
+
+// Every list of up to `longest` of the first `key_count` keys, including those with repeats.
+fn all_lists(key_count: Id, longest: Int) -> List<List<Id>> {
+  var lists: List<List<Id>> = [[]], next = 0
+  while lists[next].size < longest {
+    for key in 0..key_count { lists.push(lists[next] + [key]) }
+    next += 1
+  }
+
+  lists
+}
+
+test "arrange agrees with the model" (keys: List<Id>, saved: List<Id>, newcomers: Placement) {
+  expect_model_arrangement(without_repeats(keys), saved, newcomers)
+}
+
+test "arrange agrees with the model in every small case" {
+  newcomers = each(Placement.all)
+  lists = all_lists(4, 4)
+  for current in lists.filter(keys => keys == without_repeats(keys)) {
+    for saved in lists { expect_model_arrangement(current, saved, newcomers) }
+  }
+}
+
+test "the first key that's repeated is reported" (keys: List<Id>, saved: List<Id>) {
+  for second, key in keys {
+    if keys[..second].find(key) is some(first) {
+      expect arrange(keys, id => id, saved) fails DuplicateKey { first, second }
+      return
+    }
+  }
+
+  expect arrange(keys, id => id, saved).items.size == keys.size
+}

@@ -24,6 +24,25 @@ DuplicateKey is Shown {
   }
 }
 
+// Why a view can't be written back. Each case would otherwise lose a key or double one.
+pub type ViewError =
+  // The view's key at this index is also earlier in the view.
+  | repeated_in_view(Int)
+  // The view's key at this index has no place in the order.
+  | not_in_order(Int)
+  // The order's key at this index is in the view, and is also earlier in the order.
+  | repeated_in_order(Int)
+
+ViewError is Shown {
+  fn text(self) -> Text {
+    match self {
+      :repeated_in_view(index) => "the view repeats a key at index {index}"
+      :not_in_order(index) => "the view's key at index {index} isn't in the order"
+      :repeated_in_order(index) => "the order repeats a visible key at index {index}"
+    }
+  }
+}
+
 // Arranges items, which come in their default order, by the saved keys. If a key was saved more
 // than once, its first place counts.
 pub fn arrange<T: Copy, K: Key + Copy>(
@@ -36,6 +55,24 @@ pub fn arrange<T: Copy, K: Key + Copy>(
   order = updated_order(current, Set.of(saved), newcomers)
   indexes = order.filter_map(each => current.position(each))
   Arrangement { items: indexes.map(index => items[index]), order }
+}
+
+// Writes a reordered view back into the whole order, and returns the order to save. The view is the
+// visible keys in their new order. They trade places among themselves, and no other key moves.
+pub fn reorder_view<K: Key + Copy>(order: [K], view: [K]) -> List<K> fails ViewError {
+  visible = distinct_keys(view) catch duplicate { fail :repeated_in_view(duplicate.second) }
+  var reordered = List<K>(), found = Set<K>()
+  for index, key in order {
+    if visible.has(key) {
+      if not found.add(key) { fail :repeated_in_order(index) }
+      reordered.push(view[found.size - 1])
+    } else {
+      reordered.push(key)
+    }
+  }
+
+  if view.find_where(key => not found.has(key)) is some(index) { fail :not_in_order(index) }
+  reordered
 }
 
 // A Set keeps its keys in the order that they were added, so a key's position is its index here.

@@ -78,3 +78,30 @@ test "whole items are arranged by their keys" {
   expect arrangement.items == [size, name]
   expect arrangement.order == saved
 }
+
+fn reordered(order: Str, view: Str) -> Text { reorder_view(order.bytes, view.bytes).utf8_lossy() }
+
+test "visible keys trade places, and hidden ones keep their indexes" {
+  expect reordered("aPbQRcS", "cab") == "cPaQRbS"
+}
+
+test "a view of everything becomes the order" { expect reordered("abc", "bca") == "bca" }
+
+test "a view that wasn't reordered changes nothing" {
+  expect reordered("abcd", each("", "c", "bd", "abcd")) == "abcd"
+}
+
+test "a view that would lose or double a key is refused" {
+  expect reordered("abc", "cac") fails :repeated_in_view(2)
+  expect reordered("abc", "cXa") fails :not_in_order(1)
+  expect reordered("", "a") fails :not_in_order(0)
+  expect reordered("abca", "ba") fails :repeated_in_order(3)
+}
+
+test "a hidden key may be repeated" { expect reordered("PaPb", "ba") == "PbPa" }
+
+test "a refusal says where the problem is" {
+  expect "{ViewError.repeated_in_view(2)}" == "the view repeats a key at index 2"
+  expect "{ViewError.not_in_order(1)}" == "the view's key at index 1 isn't in the order"
+  expect "{ViewError.repeated_in_order(3)}" == "the order repeats a visible key at index 3"
+}

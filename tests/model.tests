@@ -1,5 +1,5 @@
 // Compares the package with a slow model that's written from the spec's words.
-import saved_order { DuplicateKey, Placement, arrange }
+import saved_order { DuplicateKey, Placement, arrange, reorder_view }
 
 // With so few keys, generated lists often overlap.
 type Id = Int where 0 <= it < 12
@@ -71,4 +71,45 @@ test "the first key that's repeated is reported" (keys: List<Id>, saved: List<Id
   }
 
   expect arrange(keys, id => id, saved).items.size == keys.size
+}
+
+fn expect_model_reordering(order: [Id], view: [Id]) {
+  if view.any(key => view.count(id => id == key) != 1 or order.count(id => id == key) != 1) {
+    expect reorder_view(order, view) fails _
+    return
+  }
+
+  var expected = copy order
+  places = view.map(key => order.find(key) else panic("it was counted above")).sorted()
+  for index, place in places { expected[place] = view[index] }
+  expect reorder_view(order, view) == expected
+}
+
+test "reorder_view agrees with the model in every small case" {
+  lists = all_lists(4, 4)
+  for order in lists {
+    for view in lists { expect_model_reordering(order, view) }
+  }
+}
+
+// An update changes the current items. A drag reorders those of its keys that are current.
+type Step = update(List<Id>, Placement) | drag(List<Id>)
+
+test "a history of updates and drags agrees with the model" (steps: List<Step>) {
+  var current = List<Id>(), saved = List<Id>()
+  for step in steps {
+    match step {
+      :update(keys, newcomers) => {
+        current = without_repeats(keys)
+        expect_model_arrangement(current, saved, newcomers)
+        saved = arrange(current, key => key, saved, newcomers).order
+      }
+      :drag(keys) => {
+        view = without_repeats(keys).filter(key => current.has(key))
+        expect_model_reordering(saved, view)
+        saved = reorder_view(saved, view)
+        expect arrange(current, key => key, saved).items.filter(key => view.has(key)) == view
+      }
+    }
+  }
 }

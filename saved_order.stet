@@ -60,11 +60,43 @@ pub fn arrange<T: Copy, K: Key + Copy>(
 // Writes a reordered view back into the whole order, and returns the order to save. The view is the
 // visible keys in their new order. They trade places among themselves, and no other key moves.
 pub fn reorder_view<K: Key + Copy>(order: [K], view: [K]) -> List<K> fails ViewError {
+  claim succeeds == (view.all_distinct(key => key) and view.all(key => order.count_of(key) == 1))
+
+  // Every hidden key stays at its index.
+  claim if succeeds {
+    result.size == order.size
+      and every index, key in order { view.has(key) or result[index] == key }
+  }
+
+  // The view shows the order that was chosen, and no key is lost or doubled.
+  claim if succeeds { result.filter(key => view.has(key)) == view }
+  claim if succeeds { is_permutation(result, order) }
+
   visible = distinct_keys(view) catch duplicate { fail :repeated_in_view(duplicate.second) }
   var reordered = List<K>(), found = Set<K>()
   for index, key in order {
+    invariant reordered.size == index
+    invariant every at in 0..index { view.has(order[at]) or reordered[at] == order[at] }
+    invariant every each: K {
+      found.has(each) == (view.has(each) and order[..index].has(each))
+    }
+
+    invariant every each in view { order[..index].count_of(each) == Int(found.has(each)) }
+    invariant found.size <= view.size
+    invariant reordered.filter(each => view.has(each)) == view[..found.size]
+    invariant every each: K {
+      view.has(each) or reordered.count_of(each) == order[..index].count_of(each)
+    }
+
     if visible.has(key) {
+      prove if found.has(key) { order.count_of(key) >= 2 } by {
+        prove order == order[..index] + order[index..]
+        count_of_concat(order[..index], order[index..], key)
+        count_of_positive(order[index..], key)
+      }
+
       if not found.add(key) { fail :repeated_in_order(index) }
+      proof pigeonhole(found.keys(), each => each, view)
       reordered.push(view[found.size - 1])
     } else {
       reordered.push(key)
@@ -72,13 +104,19 @@ pub fn reorder_view<K: Key + Copy>(order: [K], view: [K]) -> List<K> fails ViewE
   }
 
   if view.find_where(key => not found.has(key)) is some(index) { fail :not_in_order(index) }
+  proof pigeonhole(view, key => key, found.keys())
   reordered
 }
 
 // A Set keeps its keys in the order that they were added, so a key's position is its index here.
 fn distinct_keys<K: Key + Copy>(keys: [K]) -> Set<K> fails DuplicateKey {
+  claim succeeds == keys.all_distinct(key => key)
+  claim if succeeds { result.keys() == keys }
+
   var seen = Set<K>()
   for index, key in keys {
+    invariant seen.keys() == keys[..index]
+
     if seen.position(key) is some(first) { fail DuplicateKey { first, second: index } }
     seen.add(key)
   }

@@ -51,10 +51,32 @@ pub fn arrange<T: Copy, K: Key + Copy>(
   saved: [K],
   newcomers: Placement = :after_neighbor,
 ) -> Arrangement<T, K> fails DuplicateKey {
+  spec keys = items.map(key)
+
+  claim succeeds == keys.all_distinct(each => each)
+
+  // Every current item appears exactly once, and the items are shown in the updated order.
+  claim if succeeds { is_permutation(result.items, items) }
+  claim if succeeds {
+    result.items.map(key) == result.order.filter(each => keys.has(each))
+  }
+
+  claim if succeeds { is_update(result.order, keys, without_repeats(saved)) }
+  claim if succeeds {
+    is_placed(result.order, keys, without_repeats(saved), newcomers)
+  }
+
   current = distinct_keys(items.map(key))
-  order = updated_order(current, Set.of(saved), newcomers)
-  indexes = order.filter_map(each => current.position(each))
-  Arrangement { items: indexes.map(index => items[index]), order }
+  order = updated_order(current, known_keys(saved), newcomers)
+  indexes = default_indexes(order, current)
+  arranged = indexes.map(index => items[index])
+  prove is_permutation(arranged, items) by {
+    permutation_map(indexes, range_list(0, items.size), index => items[index])
+    prove identical(range_list(0, items.size).map(index => items[index]), items)
+  }
+
+  prove arranged.map(key) == indexes.map(index => keys[index])
+  Arrangement { items: arranged, order }
 }
 
 // Writes a reordered view back into the whole order, and returns the order to save. The view is the
@@ -124,7 +146,60 @@ fn distinct_keys<K: Key + Copy>(keys: [K]) -> Set<K> fails DuplicateKey {
   seen
 }
 
+// This is Set.of, with a claim about the order of its keys.
+fn known_keys<K: Key + Copy>(saved: [K]) -> Set<K> {
+  claim result.keys() == without_repeats(saved)
+
+  var known = Set<K>()
+  for index, key in saved {
+    invariant known.keys() == without_repeats(saved[..index])
+
+    known.add(key)
+  }
+
+  known
+}
+
+// Returns the default index of each current key, in the given order.
+fn default_indexes<K: Key + Copy>(order: [K], current: Set<K>) -> List<Int> {
+  proved require order.all_distinct(key => key), every key in current.keys() { order.has(key) }
+
+  claim every index in result { 0 <= index < current.size }
+  claim result.map(index => current.keys()[index]) == order.filter(key => current.keys().has(key))
+  claim is_permutation(result, range_list(0, current.size))
+
+  var indexes = List<Int>()
+  for done, key in order {
+    invariant every index in indexes { 0 <= index < current.size }
+    invariant indexes.map(index => current.keys()[index])
+      == order[..done].filter(each => current.keys().has(each))
+    invariant every index in 0..current.size {
+      indexes.count_of(index) == Int(order[..done].has(current.keys()[index]))
+    }
+
+    if current.position(key) is some(index) { indexes.push(index) }
+  }
+
+  prove every index in 0..current.size { range_list(0, current.size).count_of(index) == 1 } by {
+    counted_once(current.size, index)
+  }
+
+  indexes
+}
+
+proof fn counted_once(size: Int, index: Int) {
+  claim range_list(0, size).count_of(index) == Int(0 <= index < size)
+
+  if size > 0 {
+    counted_once(size - 1, index)
+    prove range_list(0, size) == range_list(0, size - 1) + [size - 1]
+  }
+}
+
 fn updated_order<K: Key + Copy>(current: Set<K>, known: Set<K>, newcomers: Placement) -> List<K> {
+  claim is_update(result, current.keys(), known.keys())
+  claim is_placed(result, current.keys(), known.keys(), newcomers)
+
   match newcomers {
     :first => new_keys(current, known) + known.keys()
     :last => known.keys() + new_keys(current, known)
@@ -133,28 +208,115 @@ fn updated_order<K: Key + Copy>(current: Set<K>, known: Set<K>, newcomers: Place
 }
 
 fn new_keys<K: Key + Copy>(current: Set<K>, known: Set<K>) -> List<K> {
+  claim result == current.keys().filter(key => not known.keys().has(key))
+  claim result.all_distinct(key => key)
+
   current.keys().filter(key => not known.has(key))
 }
 
 // In the default order, each run of newcomers is at the start or follows a known key. It keeps that
 // place, so no key is inserted in the middle, and the work is linear.
 fn order_by_neighbors<K: Key + Copy>(current: Set<K>, known: Set<K>) -> List<K> {
+  claim is_update(result, current.keys(), known.keys())
+  claim follows_neighbors(result, current.keys(), known.keys())
+
   defaults = current.keys()
   var order = List<K>()
-  order.extend(defaults[..end_of_run(defaults, known, 0)])
-  for key in known.keys() {
-    order.push(key)
-    if current.position(key) is some(index) {
-      order.extend(defaults[index + 1..end_of_run(defaults, known, index + 1)])
+  push_run(edit order, defaults, known, 0)
+  for done, key in known.keys() {
+    invariant order.all_distinct(each => each)
+    invariant every each in order { defaults.has(each) or known.keys().has(each) }
+    invariant order.filter(each => known.keys().has(each)) == known.keys()[..done]
+    invariant follows_neighbors(order, defaults, known.keys())
+    invariant every index, each in defaults {
+      known.keys().has(each)
+        or order.has(each)
+        or (index > 0 and not order.has(defaults[index - 1]))
     }
+
+    prove not order.has(key)
+    order.push(key)
+    if current.position(key) is some(index) { push_run(edit order, defaults, known, index + 1) }
   }
 
+  prove every index in 0..defaults.size { order.has(defaults[index]) }
   order
 }
 
-// Returns where the run of newcomers that begins at start ends. The run may be empty.
-fn end_of_run<K: Key>(defaults: [K], known: Set<K>, start: Size) -> Size {
-  var end = start
-  while end < defaults.size and not known.has(defaults[end]) { end += 1 }
-  end
+// Pushes the run of newcomers that begins at this index of the default order. It may be empty.
+fn push_run<K: Key + Copy>(edit order: List<K>, defaults: [K], known: Set<K>, start: Size) {
+  from defaults
+  proved require start <= defaults.size, defaults.all_distinct(key => key)
+  proved require if start == 0 { order.is_empty() } else { order.last() == defaults[start - 1] }
+  proved require order.all_distinct(key => key), follows_neighbors(order, defaults, known.keys())
+
+  claim order.all_distinct(key => key), follows_neighbors(order, defaults, known.keys())
+  claim order.filter(key => known.keys().has(key))
+    == (old order).filter(key => known.keys().has(key))
+  claim order.size >= old order.size
+  claim {
+    end = start + order.size - old order.size
+    end <= defaults.size
+      and order == old order + defaults[start..end]
+      and (end == defaults.size or known.has(defaults[end]))
+  }
+
+  var index = start
+  while index < defaults.size and not known.has(defaults[index]) {
+    invariant start <= index <= defaults.size and order == old order + defaults[start..index]
+    invariant order.all_distinct(key => key), follows_neighbors(order, defaults, known.keys())
+    invariant order.filter(key => known.keys().has(key))
+      == (old order).filter(key => known.keys().has(key))
+    invariant if index == 0 { order.is_empty() } else { order.last() == defaults[index - 1] }
+
+    prove not order.has(defaults[index])
+    order.push(defaults[index])
+    index += 1
+  }
+}
+
+// The claims above are written in terms of these definitions, which are never compiled.
+
+// Each key at the first place that it has.
+pub spec fn without_repeats<K: Exact>(keys: [K]) -> List<K> {
+  claim result.all_distinct(key => key)
+  claim every key in keys { result.has(key) }, every key in result { keys.has(key) }
+
+  last = keys.last() else return []
+  earlier = keys[..keys.size - 1]
+  if earlier.has(last) { without_repeats(earlier) } else { without_repeats(earlier) + [last] }
+}
+
+// The order has each current or known key once and no others, and the known ones haven't moved
+// past each other.
+pub spec fn is_update<K: Exact>(order: [K], current: [K], known: [K]) -> Bool {
+  order.all_distinct(key => key)
+    and (every key in current { order.has(key) })
+    and (every key in order { current.has(key) or known.has(key) })
+    and order.filter(key => known.has(key)) == known
+}
+
+// The newcomers are where the caller asked for them.
+pub spec fn is_placed<K: Exact>(
+  order: [K],
+  current: [K],
+  known: [K],
+  newcomers: Placement,
+) -> Bool {
+  match newcomers {
+    :first => order == current.filter(key => not known.has(key)) + known
+    :last => order == known + current.filter(key => not known.has(key))
+    :after_neighbor => follows_neighbors(order, current, known)
+  }
+}
+
+// Each newcomer has the same key just before it as in the default order, or is first in both.
+pub spec fn follows_neighbors<K: Exact>(order: [K], current: [K], known: [K]) -> Bool {
+  every place in 0..order.size {
+    every index in 0..current.size {
+      if order[place] == current[index] and not known.has(current[index]) {
+        if index == 0 { place == 0 } else { place > 0 and order[place - 1] == current[index - 1] }
+      }
+    }
+  }
 }

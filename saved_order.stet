@@ -211,6 +211,7 @@ fn new_keys<K: Key + Copy>(current: Set<K>, known: Set<K>) -> List<K> {
   claim result == current.keys().filter(key => not known.keys().has(key))
   claim result.all_distinct(key => key)
 
+  proof filter_same(current.keys(), key => not known.has(key), key => not known.keys().has(key))
   current.keys().filter(key => not known.has(key))
 }
 
@@ -281,6 +282,7 @@ fn push_run<K: Key + Copy>(edit order: List<K>, defaults: [K], known: Set<K>, st
 pub spec fn without_repeats<K: Exact>(keys: [K]) -> List<K> {
   claim result.all_distinct(key => key)
   claim every key in keys { result.has(key) }, every key in result { keys.has(key) }
+  claim if keys.all_distinct(key => key) { identical(result, keys) }
 
   last = keys.last() else return []
   earlier = keys[..keys.size - 1]

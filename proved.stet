@@ -1,0 +1,80 @@
+// Laws about several calls. This file is only here for its proofs, and users can't import it.
+import ./saved_order { Placement, arrange, reorder_view, without_repeats }
+
+pub data Entry { id: Text, label: Text }
+
+fn id_of(entry: Entry) -> Text { entry.id }
+
+// Applying the updated order again changes nothing, wherever newcomers would go the second time.
+pub fn apply_twice(items: [Entry], saved: [Text], first: Placement, second: Placement) -> Bool {
+  claim if items.all_distinct(id_of) { succeeds and result }
+
+  once = arrange(items, id_of, saved, first)
+  twice = arrange(items, id_of, once.order, second)
+  prove without_repeats(once.order) == once.order
+  prove twice.order == once.order by { filter_all(twice.order, key => once.order.has(key)) }
+  twice == once
+}
+
+// Whichever items were away in between, the ones that were saved are shown in their saved order.
+pub fn come_back(
+  between: [Entry],
+  later: [Entry],
+  saved: [Text],
+  first: Placement,
+  second: Placement,
+) -> List<Text> {
+  claim if succeeds {
+    result.filter(key => saved.has(key))
+      == without_repeats(saved).filter(key => later.map(id_of).has(key))
+  }
+
+  order = arrange(between, id_of, saved, first).order
+  prove without_repeats(order) == order
+  last = arrange(later, id_of, order, second)
+  proof filter_again(last.order, key => order.has(key), key => saved.has(key))
+  proof filter_same(order, key => saved.has(key), key => without_repeats(saved).has(key))
+  proof filters_commute(last.order, key => later.map(id_of).has(key), key => saved.has(key))
+  last.items.map(id_of)
+}
+
+// After a drag in a filtered view, the next arrangement shows that view as it was left.
+pub fn drag(items: [Entry], saved: [Text], view: [Text], newcomers: Placement) -> List<Text> {
+  spec keys = items.map(id_of)
+
+  claim if items.all_distinct(id_of)
+      and view.all_distinct(key => key)
+      and view.all(key => keys.has(key)) {
+    succeeds and result.filter(key => view.has(key)) == view
+  }
+
+  before = arrange(items, id_of, saved, newcomers).order
+  prove every key in before { before.count_of(key) == 1 } by { distinct_once(before, key) }
+  order = reorder_view(before, view)
+  proof permutation_distinct(order, before, key => key)
+  proof permutation_has_same_items(order, before)
+  prove without_repeats(order) == order
+  after = arrange(items, id_of, order, newcomers)
+  prove after.order == order by { filter_all(after.order, key => order.has(key)) }
+  prove if view.all(key => keys.has(key)) {
+    order.filter(key => keys.has(key)).filter(key => view.has(key)) == view
+  } by {
+    filter_again(order, key => keys.has(key), key => view.has(key))
+  }
+
+  after.items.map(id_of)
+}
+
+proof fn distinct_once(keys: [Text], key: Text) {
+  require keys.all_distinct(each => each)
+  claim keys.count_of(key) == Int(keys.has(key))
+}
+
+proof fn filter_again<K: Exact>(keys: [K], wide: fn(K) -> Bool, narrow: fn(K) -> Bool) {
+  require every key in keys { wide(key) or not narrow(key) }
+  claim identical(keys.filter(wide).filter(narrow), keys.filter(narrow))
+}
+
+proof fn filters_commute<K: Exact>(keys: [K], a: fn(K) -> Bool, b: fn(K) -> Bool) {
+  claim identical(keys.filter(a).filter(b), keys.filter(b).filter(a))
+}

@@ -53,6 +53,8 @@ pub fn arrange<T: Copy, K: Key + Copy>(
 ) -> Arrangement<T, K> fails DuplicateKey {
   spec keys = items.map(key)
 
+  claim never panics
+  claim terminates
   claim succeeds == keys.all_distinct(each => each)
 
   // Every current item appears exactly once, and the items are shown in the updated order.
@@ -82,6 +84,8 @@ pub fn arrange<T: Copy, K: Key + Copy>(
 // Writes a reordered view back into the whole order, and returns the order to save. The view is the
 // visible keys in their new order. They trade places among themselves, and no other key moves.
 pub fn reorder_view<K: Key + Copy>(order: [K], view: [K]) -> List<K> fails ViewError {
+  claim never panics
+  claim terminates
   claim succeeds == (view.all_distinct(key => key) and view.all(key => order.count_of(key) == 1))
 
   // Every hidden key stays at its index.

@@ -174,7 +174,6 @@ fn default_indexes<K: Key + Copy>(order: [K], current: Set<K>) -> List<Int> {
 
   var indexes = List<Int>()
   for done, key in order {
-    invariant every index in indexes { 0 <= index < current.size }
     invariant indexes.map(index => current.keys()[index])
       == order[..done].filter(each => current.keys().has(each))
     invariant every index in 0..current.size {
@@ -194,10 +193,7 @@ fn default_indexes<K: Key + Copy>(order: [K], current: Set<K>) -> List<Int> {
 proof fn counted_once(size: Int, index: Int) {
   claim range_list(0, size).count_of(index) == Int(0 <= index < size)
 
-  if size > 0 {
-    counted_once(size - 1, index)
-    prove range_list(0, size) == range_list(0, size - 1) + [size - 1]
-  }
+  if size > 0 { counted_once(size - 1, index) }
 }
 
 fn updated_order<K: Key + Copy>(current: Set<K>, known: Set<K>, newcomers: Placement) -> List<K> {

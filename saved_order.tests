@@ -79,6 +79,25 @@ test "whole items are arranged by their keys" {
   expect arrangement.order == saved
 }
 
+test "keys may be borrowed from the saved text" {
+  saved = "size,owner,name".split(',').list()
+  arrangement = arrange("name date size".words().list(), word => word, saved)
+  expect arrangement.order.join(",") == "size,owner,name,date"
+}
+
+test "the key function is called once for each item" {
+  var asked = List<Int>()
+  _ = arrange(
+    [1, 2, 3],
+    number => {
+      asked.push(number)
+      number
+    },
+    [3, 9, 1],
+  )
+  expect asked == [1, 2, 3]
+}
+
 fn reordered(order: Str, view: Str) -> Text { reorder_view(order.bytes, view.bytes).utf8_lossy() }
 
 test "visible keys trade places, and hidden ones keep their indexes" {

@@ -24,6 +24,7 @@ pub fn come_back(
   first: Placement,
   second: Placement,
 ) -> List<Text> {
+  claim succeeds == (between.all_distinct(id_of) and later.all_distinct(id_of))
   claim if succeeds {
     result.filter(key => saved.has(key))
       == without_repeats(saved).filter(key => later.map(id_of).has(key))

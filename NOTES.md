@@ -13,10 +13,10 @@
 5. Applying the updated order again changes nothing.
 6. Reordering a filtered view leaves every hidden key at the index that it had.
 7. After I reorder a view, it shows the order that I chose, and no key is lost or doubled.
+8. When several keys are repeated, a failure names the first repeat. A view's mistakes are reported in the order that README.md lists them.
 
 ## Other rules
 - An absent key is nobody's default neighbor, and never comes between a newcomer and its neighbor.
 - Once a newcomer is in the saved order it's known, and no longer follows its neighbor around.
 - A view may name the key of an absent item, as long as the order has it.
 - A hidden key that the order repeats is left as it is by `reorder_view`.
-- When several keys are repeated, a failure names the first repeat.

@@ -33,7 +33,7 @@ demo/main.stet is a longer example, which follows a menu through two updates.
 ## The calls
 Both take time in proportion to their input, about a tenth of a second for a million Int keys. A key can be of any copyable type that a Map accepts. Storing the order is up to you.
 
-**`arrange(items, key, saved, newcomers = :after_neighbor)`** returns `items`, which are copies of yours in the order to show, and `order`, which is the list of keys to save. It fails with `DuplicateKey` if two items have the same key. If `saved` repeats a key, its first place counts.
+**`arrange(items, key, saved, newcomers = :after_neighbor)`** returns `items`, which are copies of yours in the order to show, and `order`, which is the list of keys to save. It fails with `DuplicateKey` if two items have the same key. Its `second` is the lowest index whose key is also earlier, and `first` is that earlier index. If `saved` repeats a key, its first place counts.
 
 | `newcomers` | Where the items go that `saved` doesn't mention |
 |-|-|
@@ -43,7 +43,13 @@ Both take time in proportion to their input, about a tenth of a second for a mil
 
 The keys of absent items stay in `order` for good. To forget one, filter it out before you save.
 
-**`reorder_view(order, view)`** returns the order to save after a drag. `view` is the visible keys in their new order, and they trade places among themselves. Pass the `order` that `arrange` returned, since the one that you loaded has no places for the newcomers. It fails with a `ViewError` unless each visible key is in both lists exactly once.
+**`reorder_view(order, view)`** returns the order to save after a drag. `view` is the visible keys in their new order, and they trade places among themselves. Pass the `order` that `arrange` returned, since the one that you loaded has no places for the newcomers. It fails with a `ViewError` unless each visible key is in both lists exactly once. If there are several mistakes, it reports the first of these that applies, at the lowest index where it does.
+
+| `ViewError` | The mistake |
+|-|-|
+| `:repeated_in_view(index)` | `view[index]` is also earlier in the view. |
+| `:repeated_in_order(index)` | `order[index]` is visible, and is also earlier in the order. |
+| `:not_in_order(index)` | `view[index]` isn't in the order. |
 
 ## What's proved
 - Every current item appears exactly once, and nothing else does. The items are shown in the updated order.

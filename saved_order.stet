@@ -26,7 +26,9 @@ DuplicateKey is Shown {
   }
 }
 
-// Why a view can't be written back. Each case would otherwise lose a key or double one.
+// Why a view can't be written back. Each case would otherwise lose a key or double one. Of several
+// mistakes, a repeat in the view is reported first, then a repeat in the order, and then a key that
+// the order lacks, each at its lowest index.
 pub type ViewError =
   // The view's key at this index is also earlier in the view.
   | repeated_in_view(Int)

@@ -117,6 +117,18 @@ test "a view that would lose or double a key is refused" {
   expect reordered("abca", "ba") fails :repeated_in_order(3)
 }
 
+test "of several mistakes of one kind, the one with the lowest index is reported" {
+  expect reordered("abc", "abbaa") fails :repeated_in_view(2)
+  expect reordered("PPabbaa", "ab") fails :repeated_in_order(4)
+  expect reordered("abc", "aYbX") fails :not_in_order(1)
+}
+
+test "a repeat in the view is reported first, then one in the order, and then a missing key" {
+  expect reordered("aab", "Xabb") fails :repeated_in_view(3)
+  expect reordered("aab", "Xab") fails :repeated_in_order(1)
+  expect reordered("ab", "Xab") fails :not_in_order(0)
+}
+
 test "a hidden key may be repeated" { expect reordered("PaPb", "ba") == "PbPa" }
 
 test "a refusal says where the problem is" {

@@ -1,5 +1,5 @@
 // Compares the package with a slow model that's written from the spec's words.
-import saved_order { DuplicateKey, Placement, arrange, reorder_view }
+import saved_order { DuplicateKey, Placement, ViewError, arrange, reorder_view }
 
 // With so few keys, generated lists often overlap.
 type Id = Int where 0 <= it < 12
@@ -73,7 +73,31 @@ test "the first key that's repeated is reported" (keys: List<Id>, saved: List<Id
   expect arrange(keys, id => id, saved).items.size == keys.size
 }
 
+// Every mistake in a view, by kind and then by index. The first is the one to report.
+fn mistakes(order: [Id], view: [Id]) -> List<ViewError> {
+  var found = List<ViewError>()
+  for index, key in view {
+    if view[..index].has(key) { found.push(:repeated_in_view(index)) }
+  }
+
+  for index, key in order {
+    if view.has(key) and order[..index].has(key) { found.push(:repeated_in_order(index)) }
+  }
+
+  for index, key in view {
+    if not order.has(key) { found.push(:not_in_order(index)) }
+  }
+
+  found
+}
+
+fn refusal(order: [Id], view: [Id]) -> ViewError? {
+  _ = reorder_view(order, view) catch error { return error }
+  none
+}
+
 fn expect_model_reordering(order: [Id], view: [Id]) {
+  expect refusal(order, view) == mistakes(order, view).first()
   if view.any(key => view.count(id => id == key) != 1 or order.count(id => id == key) != 1) {
     expect reorder_view(order, view) fails _
     return
@@ -83,6 +107,15 @@ fn expect_model_reordering(order: [Id], view: [Id]) {
   places = view.map(key => order.find(key) else panic("it was counted above")).sorted()
   for index, place in places { expected[place] = view[index] }
   expect reorder_view(order, view) == expected
+}
+
+test "reorder_view agrees with the model" (order: List<Id>, view: List<Id>) {
+  // One kind of mistake hides the next, so they're taken away in turn.
+  distinct = without_repeats(view)
+  expect_model_reordering(order, view)
+  expect_model_reordering(order, distinct)
+  expect_model_reordering(without_repeats(order), distinct)
+  expect_model_reordering(order, distinct.filter(key => order.count(id => id == key) == 1))
 }
 
 test "reorder_view agrees with the model in every small case" {

@@ -3,6 +3,8 @@
 
 pub module
 
+must not panic
+
 part newcomers
 
 // Where the newcomers go, which are the items that the saved order doesn't mention. With
@@ -120,14 +122,19 @@ pub fn reorder_view<K: Key + Copy>(order: [K], view: [K]) -> List<K> fails ViewE
     }
 
     if visible.has(key) {
+      prove if found.size == view.size { found.has(key) } by {
+        pigeonhole(found.keys(), each => each, view)
+      }
+
       prove if found.has(key) { order.count_of(key) >= 2 } by {
         prove order == order[..index] + order[index..]
         count_of_concat(order[..index], order[index..], key)
         count_of_positive(order[index..], key)
       }
 
-      if not found.add(key) { fail :repeated_in_order(index) }
-      proof pigeonhole(found.keys(), each => each, view)
+      // Once every visible key is found, another has to be a repeat. Testing that first leaves the
+      // index below with no guard.
+      if found.size == view.size or not found.add(key) { fail :repeated_in_order(index) }
       reordered.push(view[found.size - 1])
     } else {
       reordered.push(key)
@@ -144,9 +151,15 @@ fn distinct_keys<K: Key + Copy>(keys: [K]) -> Set<K> fails DuplicateKey {
   claim succeeds == keys.all_distinct(key => key)
   claim if succeeds { result.keys() == keys }
 
+  // This is short enough to remove the guard on arrange's index, whatever the importer's types.
+  claim if succeeds { result.size <= keys.size }
+
   var seen = Set<K>()
   for index, key in keys {
     invariant seen.keys() == keys[..index]
+
+    // The compiler needs this to use the claim about the size.
+    invariant seen.size <= index
 
     if seen.position(key) is some(first) { fail DuplicateKey { first, second: index } }
     seen.add(key)
@@ -173,12 +186,14 @@ fn known_keys<K: Key + Copy>(saved: [K]) -> Set<K> {
 fn default_indexes<K: Key + Copy>(order: [K], current: Set<K>) -> List<Int> {
   proved require order.all_distinct(key => key), every key in current.keys() { order.has(key) }
 
-  claim every index in result { 0 <= index < current.size }
+  claim result.all(index => 0 <= index < current.size)
   claim result.map(index => current.keys()[index]) == order.filter(key => current.keys().has(key))
   claim is_permutation(result, range_list(0, current.size))
 
   var indexes = List<Int>()
   for done, key in order {
+    // The compiler needs this to remove the guard on arrange's index.
+    invariant indexes.all(index => 0 <= index < current.size)
     invariant indexes.map(index => current.keys()[index])
       == order[..done].filter(each => current.keys().has(each))
     invariant every index in 0..current.size {

@@ -62,6 +62,7 @@ pub fn arrange<T: Copy, K: Key + Copy>(
   claim never panics
   claim terminates
   claim succeeds == keys.all_distinct(each => each)
+  claim if fails duplicate { is_first_duplicate(duplicate, keys) }
 
   // Every current item appears exactly once, and the items are shown in the updated order.
   claim if succeeds { is_permutation(result.items, items) }
@@ -94,6 +95,7 @@ pub fn reorder_view<K: Key + Copy>(order: [K], view: [K]) -> List<K> fails ViewE
   claim never panics
   claim terminates
   claim succeeds == (view.all_distinct(key => key) and view.all(key => order.count_of(key) == 1))
+  claim if fails mistake { is_first_mistake(mistake, order, view) }
 
   // Every hidden key stays at its index.
   claim if succeeds {
@@ -150,6 +152,7 @@ pub fn reorder_view<K: Key + Copy>(order: [K], view: [K]) -> List<K> fails ViewE
 fn distinct_keys<K: Key + Copy>(keys: [K]) -> Set<K> fails DuplicateKey {
   claim succeeds == keys.all_distinct(key => key)
   claim if succeeds { result.keys() == keys }
+  claim if fails duplicate { is_first_duplicate(duplicate, keys) }
 
   // This is short enough to remove the guard on arrange's index, whatever the importer's types.
   claim if succeeds { result.size <= keys.size }
@@ -259,6 +262,39 @@ pub spec fn follows_neighbors<K: Exact>(order: [K], current: [K], known: [K]) ->
       if order[place] == current[index] and not known.has(current[index]) {
         if index == 0 { place == 0 } else { place > 0 and order[place - 1] == current[index - 1] }
       }
+    }
+  }
+}
+
+// The two indexes have the same key, and no key is repeated before the second.
+pub spec fn is_first_duplicate<K: Exact>(duplicate: DuplicateKey, keys: [K]) -> Bool {
+  0 <= duplicate.first < duplicate.second < keys.size
+    and keys[duplicate.first] == keys[duplicate.second]
+    and keys[..duplicate.second].all_distinct(key => key)
+}
+
+// The mistake is real, and there's none of its kind at a lower index, or of a kind that's reported
+// ahead of it.
+pub spec fn is_first_mistake<K: Exact>(mistake: ViewError, order: [K], view: [K]) -> Bool {
+  match mistake {
+    :repeated_in_view(index) => {
+      0 <= index < view.size
+        and view[..index].has(view[index])
+        and view[..index].all_distinct(key => key)
+    }
+    :repeated_in_order(index) => {
+      view.all_distinct(key => key)
+        and 0 <= index < order.size
+        and view.has(order[index])
+        and order[..index].has(order[index])
+        and every key in view { order[..index].count_of(key) <= 1 }
+    }
+    :not_in_order(index) => {
+      view.all_distinct(key => key)
+        and (every key in view { order.count_of(key) <= 1 })
+        and 0 <= index < view.size
+        and not order.has(view[index])
+        and every key in view[..index] { order.has(key) }
     }
   }
 }

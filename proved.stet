@@ -6,14 +6,18 @@ pub data Entry { id: Text, label: Text }
 fn id_of(entry: Entry) -> Text { entry.id }
 
 // Applying the updated order again changes nothing, wherever newcomers would go the second time.
-pub fn apply_twice(items: [Entry], saved: [Text], first: Placement, second: Placement) -> Bool {
-  claim if items.all_distinct(id_of) { succeeds and result }
+pub proof fn apply_twice(items: [Entry], saved: [Text], first: Placement, second: Placement) {
+  require items.all_distinct(id_of)
+
+  claim {
+    once = arrange(items, id_of, saved, first)
+    arrange(items, id_of, once.order, second) == once
+  }
 
   once = arrange(items, id_of, saved, first)
   twice = arrange(items, id_of, once.order, second)
   prove without_repeats(once.order) == once.order
   prove twice.order == once.order by { filter_all(twice.order, key => once.order.has(key)) }
-  twice == once
 }
 
 // Whichever items were away in between, the ones that were saved are shown in their saved order.
@@ -40,30 +44,32 @@ pub fn come_back(
 }
 
 // After a drag in a filtered view, the next arrangement shows that view as it was left.
-pub fn drag(items: [Entry], saved: [Text], view: [Text], newcomers: Placement) -> List<Text> {
-  spec keys = items.map(id_of)
+pub proof fn drag(
+  items: [Entry],
+  saved: [Text],
+  view: [Text],
+  first: Placement,
+  second: Placement,
+) {
+  require items.all_distinct(id_of)
+  require view.all_distinct(key => key), every key in view { items.map(id_of).has(key) }
 
-  claim if items.all_distinct(id_of)
-      and view.all_distinct(key => key)
-      and view.all(key => keys.has(key)) {
-    succeeds and result.filter(key => view.has(key)) == view
+  claim {
+    before = arrange(items, id_of, saved, first)
+    after = arrange(items, id_of, reorder_view(before.order, view), second)
+    after.items.map(id_of).filter(key => view.has(key)) == view
   }
 
-  before = arrange(items, id_of, saved, newcomers).order
+  keys = items.map(id_of)
+  before = arrange(items, id_of, saved, first).order
   prove every key in before { before.count_of(key) == 1 } by { distinct_once(before, key) }
   order = reorder_view(before, view)
-  proof permutation_distinct(order, before, key => key)
-  proof permutation_has_same_items(order, before)
+  permutation_distinct(order, before, key => key)
+  permutation_has_same_items(order, before)
   prove without_repeats(order) == order
-  after = arrange(items, id_of, order, newcomers)
+  after = arrange(items, id_of, order, second)
   prove after.order == order by { filter_all(after.order, key => order.has(key)) }
-  prove if view.all(key => keys.has(key)) {
-    order.filter(key => keys.has(key)).filter(key => view.has(key)) == view
-  } by {
-    filter_again(order, key => keys.has(key), key => view.has(key))
-  }
-
-  after.items.map(id_of)
+  filter_again(order, key => keys.has(key), key => view.has(key))
 }
 
 proof fn distinct_once(keys: [Text], key: Text) {

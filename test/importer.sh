@@ -1,5 +1,6 @@
 #!/bin/sh
-# Follows README.md in a new project: adds the package, and runs the example.
+# Follows README.md in a new project: adds the package, runs the example, and tries a key that
+# isn't allowed.
 set -eu
 
 package=$PWD
@@ -24,3 +25,24 @@ sed -n 's|^ *Console\.print(.*)  // ||p' src/main.stet > ../expected
 [ -s ../expected ] || fail "README.md has no example that says what it prints"
 stet run > ../printed
 diff -u ../expected ../printed
+
+# The claims rely on equal keys being identical, so a looser equality has to be refused.
+cat > src/main.stet <<'STET'
+import local/saved_order { arrange, reorder_view }
+
+type Name { text: Text }
+
+Name is Equal {
+  fn equals(self, other: Self) -> Bool { @text.lower_ascii() == other.text.lower_ascii() }
+}
+
+fn main() {
+  names = [Name { text: "Size" }]
+  _ = arrange(names, name => name, names)
+  _ = reorder_view(names, names)
+}
+STET
+if stet check > ../checked 2>&1; then fail "a key with its own equality was accepted"; fi
+for call in arrange reorder_view; do
+  grep -q "unmet-trait: .$call. needs a key" ../checked || fail "$(cat ../checked)"
+done

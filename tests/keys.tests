@@ -1,0 +1,92 @@
+// Tries keys that are made of several parts, and names that ignore case.
+import saved_order { DuplicateKey, Placement, arrange, reorder_view }
+import unicode
+
+type Id = Int where 0 <= it < 12
+
+// The calls may only ask whether two keys are equal. So if each id stands for a different key, they
+// have to give the answers that they give for the ids, which model.tests checks.
+fn expect_same_as_ids<K: Key + Copy>(
+  key_of: fn(Id) -> K,
+  current: [Id],
+  saved: [Id],
+  view: [Id],
+  newcomers: Placement,
+) {
+  by_id = arrange(current, id => id, saved, newcomers)
+  by_key = arrange(current, key_of, saved.map(key_of), newcomers)
+  expect by_key.items == by_id.items
+  expect by_key.order == by_id.order.map(key_of)
+  expect reorder_view(by_key.order, view.map(key_of)) == reorder_view(by_id.order, view).map(key_of)
+}
+
+data Field { source: Text, column: Int }
+type Slot = separator | action(Int) | submenu(Text, Int?)
+
+fn slot(id: Id) -> Slot {
+  match id {
+    0 => :separator
+    1..=5 => :action(id)
+    6 => :submenu("more", none)
+    else => :submenu("more", id - 7)
+  }
+}
+
+test "compound keys are arranged as plain ones are" (
+  keys: List<Id>,
+  saved: List<Id>,
+  dragged: List<Id>,
+  newcomers: Placement,
+) {
+  current = Set.of(keys).keys()
+  view = Set.of(dragged).keys().filter(id => current.has(id) or saved.has(id))
+
+  // No part of a key tells the ids apart by itself, and each list starts as the shorter ones do.
+  expect_same_as_ids(id => (id / 3, id % 3), current, saved, view, newcomers)
+  expect_same_as_ids(
+    id => Field { source: "table {id / 3}", column: id % 3 },
+    current,
+    saved,
+    view,
+    newcomers,
+  )
+  expect_same_as_ids(slot, current, saved, view, newcomers)
+  expect_same_as_ids(id => List.filled(id, 0), current, saved, view, newcomers)
+}
+
+test "a compound key is only repeated or found if all of its parts match" {
+  cells = [(1, 2), (2, 1), (1, 1), (2, 1)]
+  expect arrange(cells, cell => cell, []) fails DuplicateKey { first: 1, second: 3 }
+  expect reorder_view(cells[..3], cells) fails :repeated_in_view(3)
+  expect reorder_view(cells, [(2, 1)]) fails :repeated_in_order(3)
+  expect reorder_view(cells, [(1, 1), (2, 2)]) fails :not_in_order(1)
+}
+
+// A type with its own `equals` can't be a key, which test/importer.sh checks. So to ignore case,
+// the key function has to fold it.
+fn folded(name: Text) -> Text { unicode.name_key(name) }
+
+test "a name keeps its place when its case changes, and is shown as it's spelled today" {
+  before: List<Text> = ["Name", "Größe", "Été"]
+  first = arrange(before, folded, [])
+  saved = reorder_view(first.order, before.reversed().map(folded))
+
+  after: List<Text> = ["NAME", "größe", "ÉTÉ"]
+  second = arrange(after, folded, saved, each(Placement.all))
+  expect second.items == after.reversed()
+  expect second.order == saved
+}
+
+test "names that differ only in case are duplicates" {
+  names: List<Text> = ["Name", "size", "NAME"]
+  expect arrange(names, folded, []) fails DuplicateKey { first: 0, second: 2 }
+  expect arrange(names, name => name, []).items == names
+}
+
+test "saved and visible keys are compared as they are, without the key function" {
+  names: List<Text> = ["Name", "Size"]
+  saved: List<Text> = ["Size", "name"]
+  order = arrange(names, folded, saved).order
+  expect order.join(" ") == "Size name size"
+  expect reorder_view(order, ["size", "Name"]) fails :not_in_order(1)
+}

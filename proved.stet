@@ -1,5 +1,6 @@
-// Laws about several calls. This file is only here for its proofs, and users can't import it.
-import ./saved_order { Placement, arrange, reorder_view, without_repeats }
+// Laws about several calls, and the types that the calls are proved for. This file is only here for
+// its proofs, and users can't import it.
+import ./saved_order { Placement, arrange, distinct_once, reorder_view, without_repeats }
 
 pub data Entry { id: Text, label: Text }
 
@@ -72,9 +73,23 @@ pub proof fn drag(
   filter_again(order, key => keys.has(key), key => view.has(key))
 }
 
-proof fn distinct_once(keys: [Text], key: Text) {
-  require keys.all_distinct(each => each)
-  claim keys.count_of(key) == Int(keys.has(key))
+// Generic code is only proved for the types and key functions that it's given. These have the
+// calls' own claims proved for a compound key, and for a key function that ignores case.
+
+pub data Field { source: Text, column: Int }
+
+pub fn with_compound_keys(
+  fields: [Field],
+  saved: [(Text, Int)],
+  view: [(Text, Int)],
+  newcomers: Placement,
+) {
+  _ = arrange(fields, field => (field.source, field.column), saved, newcomers)
+  _ = reorder_view(saved, view)
+}
+
+pub fn ignoring_case(items: [Entry], saved: [Text], newcomers: Placement) {
+  _ = arrange(items, entry => entry.id.lower_ascii(), saved, newcomers)
 }
 
 proof fn filter_again<K: Exact>(keys: [K], wide: fn(K) -> Bool, narrow: fn(K) -> Bool) {

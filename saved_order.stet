@@ -145,6 +145,11 @@ pub fn reorder_view<K: Key + Copy>(order: [K], view: [K]) -> List<K> fails ViewE
 
   if view.find_where(key => not found.has(key)) is some(index) { fail :not_in_order(index) }
   proof pigeonhole(view, key => key, found.keys())
+  prove every key in view { reordered.count_of(key) == 1 } by {
+    count_in_filter(reordered, each => view.has(each), key)
+    distinct_once(view, key)
+  }
+
   reordered
 }
 
@@ -217,6 +222,16 @@ proof fn counted_once(size: Int, index: Int) {
   claim range_list(0, size).count_of(index) == Int(0 <= index < size)
 
   if size > 0 { counted_once(size - 1, index) }
+}
+
+internal proof fn distinct_once<K: Exact>(keys: [K], key: K) {
+  require keys.all_distinct(each => each)
+  claim keys.count_of(key) == Int(keys.has(key))
+}
+
+proof fn count_in_filter<K: Exact>(keys: [K], keep: fn(K) -> Bool, key: K) {
+  require keep(key)
+  claim keys.filter(keep).count_of(key) == keys.count_of(key)
 }
 
 // The claims are written in terms of these definitions, which are never compiled.

@@ -21,25 +21,41 @@ pub proof fn apply_twice(items: [Entry], saved: [Text], first: Placement, second
   prove twice.order == once.order by { filter_all(twice.order, key => once.order.has(key)) }
 }
 
-// Whichever items were away in between, the ones that were saved are shown in their saved order.
+pub data Update { items: List<Entry>, newcomers: Placement }
+
+// However many updates there were in between, and whichever items were away in them, the ones that
+// were saved are shown in their saved order.
 pub fn come_back(
-  between: [Entry],
+  between: [Update],
   later: [Entry],
   saved: [Text],
-  first: Placement,
-  second: Placement,
+  newcomers: Placement,
 ) -> List<Text> {
-  claim succeeds == (between.all_distinct(id_of) and later.all_distinct(id_of))
+  claim succeeds
+    == (later.all_distinct(id_of) and every update in between { update.items.all_distinct(id_of) })
   claim if succeeds {
     result.filter(key => saved.has(key))
       == without_repeats(saved).filter(key => later.map(id_of).has(key))
   }
 
-  order = arrange(between, id_of, saved, first).order
-  prove without_repeats(order) == order
-  last = arrange(later, id_of, order, second)
-  proof filter_again(last.order, key => order.has(key), key => saved.has(key))
-  proof filter_same(order, key => saved.has(key), key => without_repeats(saved).has(key))
+  var order = copy saved
+  prove without_repeats(saved).filter(key => saved.has(key)) == without_repeats(saved) by {
+    filter_all(without_repeats(saved), key => saved.has(key))
+  }
+
+  for done, update in between {
+    invariant every at in 0..done { between[at].items.all_distinct(id_of) }
+    invariant every key in saved { order.has(key) }
+    invariant without_repeats(order).filter(key => saved.has(key)) == without_repeats(saved)
+
+    next = arrange(update.items, id_of, order, update.newcomers).order
+    proof filter_again(next, key => without_repeats(order).has(key), key => saved.has(key))
+    prove without_repeats(next) == next
+    order = next
+  }
+
+  last = arrange(later, id_of, order, newcomers)
+  proof filter_again(last.order, key => without_repeats(order).has(key), key => saved.has(key))
   proof filters_commute(last.order, key => later.map(id_of).has(key), key => saved.has(key))
   last.items.map(id_of)
 }

@@ -60,7 +60,8 @@ pub fn come_back(
   last.items.map(id_of)
 }
 
-// After a drag in a filtered view, the next arrangement shows that view as it was left.
+// After a drag in a filtered view, the next arrangement shows that view as it was left. Once the
+// filter is cleared, each item that it hid is where it was on the screen, even if some are absent.
 pub proof fn drag(
   items: [Entry],
   saved: [Text],
@@ -75,6 +76,7 @@ pub proof fn drag(
     before = arrange(items, id_of, saved, first)
     after = arrange(items, id_of, reorder_view(before.order, view), second)
     after.items.map(id_of).filter(key => view.has(key)) == view
+      and hidden_unmoved(before.items.map(id_of), after.items.map(id_of), view)
   }
 
   keys = items.map(id_of)
@@ -87,6 +89,11 @@ pub proof fn drag(
   after = arrange(items, id_of, order, second)
   prove after.order == order by { filter_all(after.order, key => order.has(key)) }
   filter_again(order, key => keys.has(key), key => view.has(key))
+  unmoved_among_current(before, order, view, keys)
+}
+
+spec fn hidden_unmoved(before: [Text], after: [Text], view: [Text]) -> Bool {
+  after.size == before.size and every index, key in before { view.has(key) or after[index] == key }
 }
 
 // Generic code is only proved for the types and key functions that it's given. These have the
@@ -106,6 +113,21 @@ pub fn with_compound_keys(
 
 pub fn ignoring_case(items: [Entry], saved: [Text], newcomers: Placement) {
   _ = arrange(items, entry => entry.id.lower_ascii(), saved, newcomers)
+}
+
+proof fn unmoved_among_current(before: [Text], after: [Text], view: [Text], current: [Text]) {
+  require hidden_unmoved(before, after, view), every key in view { current.has(key) }
+  require every index, key in before { not view.has(key) or view.has(after[index]) }
+  claim hidden_unmoved(
+    before.filter(key => current.has(key)),
+    after.filter(key => current.has(key)),
+    view,
+  )
+
+  last = before.size - 1
+  if last >= 0 {
+    unmoved_among_current(before[..last], after[..last], view, current)
+  }
 }
 
 proof fn filter_again<K: Exact>(keys: [K], wide: fn(K) -> Bool, narrow: fn(K) -> Bool) {

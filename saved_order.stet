@@ -97,10 +97,11 @@ pub fn reorder_view<K: Key + Copy>(order: [K], view: [K]) -> List<K> fails ViewE
   claim succeeds == (view.all_distinct(key => key) and view.all(key => order.count_of(key) == 1))
   claim if fails mistake { is_first_mistake(mistake, order, view) }
 
-  // Every hidden key stays at its index.
+  // Every hidden key stays at its index, and the other indexes still have visible keys.
   claim if succeeds {
-    result.size == order.size
-      and every index, key in order { view.has(key) or result[index] == key }
+    result.size == order.size and every index, key in order {
+      if view.has(key) { view.has(result[index]) } else { result[index] == key }
+    }
   }
 
   // The view shows the order that was chosen, and no key is lost or doubled.
@@ -111,7 +112,10 @@ pub fn reorder_view<K: Key + Copy>(order: [K], view: [K]) -> List<K> fails ViewE
   var reordered = List<K>(), found = Set<K>()
   for index, key in order {
     invariant reordered.size == index
-    invariant every at in 0..index { view.has(order[at]) or reordered[at] == order[at] }
+    invariant every at in 0..index {
+      if view.has(order[at]) { view.has(reordered[at]) } else { reordered[at] == order[at] }
+    }
+
     invariant every each: K {
       found.has(each) == (view.has(each) and order[..index].has(each))
     }

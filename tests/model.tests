@@ -140,8 +140,11 @@ test "a history of updates and drags agrees with the model" (steps: List<Step>) 
       :drag(keys) => {
         view = without_repeats(keys).filter(key => current.has(key))
         expect_model_reordering(saved, view)
+        before = arrange(current, key => key, saved).items
         saved = reorder_view(saved, view)
-        expect arrange(current, key => key, saved).items.filter(key => view.has(key)) == view
+        after = arrange(current, key => key, saved).items
+        expect after.filter(key => view.has(key)) == view
+        for index, key in before { expect view.has(key) or after[index] == key }
       }
     }
   }

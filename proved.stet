@@ -17,7 +17,6 @@ pub proof fn apply_twice(items: [Entry], saved: [Text], first: Placement, second
 
   once = arrange(items, id_of, saved, first)
   twice = arrange(items, id_of, once.order, second)
-  prove without_repeats(once.order) == once.order
   prove twice.order == once.order by { filter_all(twice.order, key => once.order.has(key)) }
 }
 
@@ -39,10 +38,6 @@ pub fn come_back(
   }
 
   var order = copy saved
-  prove without_repeats(saved).filter(key => saved.has(key)) == without_repeats(saved) by {
-    filter_all(without_repeats(saved), key => saved.has(key))
-  }
-
   for done, update in between {
     invariant every at in 0..done { between[at].items.all_distinct(id_of) }
     invariant every key in saved { order.has(key) }

@@ -112,6 +112,8 @@ pub fn reorder_view<K: Key + Copy>(order: [K], view: [K]) -> List<K> fails ViewE
   var reordered = List<K>(), found = Set<K>()
   for index, key in order {
     invariant reordered.size == index
+
+    // A visible key's place goes to a visible key, and a hidden key stays.
     invariant every at in 0..index {
       if view.has(order[at]) { view.has(reordered[at]) } else { reordered[at] == order[at] }
     }
@@ -121,8 +123,9 @@ pub fn reorder_view<K: Key + Copy>(order: [K], view: [K]) -> List<K> fails ViewE
     }
 
     invariant every each in view { order[..index].count_of(each) == Int(found.has(each)) }
-    invariant found.size <= view.size
     invariant reordered.filter(each => view.has(each)) == view[..found.size]
+
+    // No hidden key is lost or doubled.
     invariant every each: K {
       view.has(each) or reordered.count_of(each) == order[..index].count_of(each)
     }

@@ -56,17 +56,23 @@ The keys of absent items stay in `order` for good. To forget one, filter it out 
 ## What's proved
 - Every current item appears exactly once, and nothing else does. The items are shown in the updated order.
 - The updated order has each saved or current key once, and no others. The saved keys keep their saved order, whether or not their items are present.
-- Newcomers go where the table above says.
-- Applying the updated order again changes nothing.
-- After an update in which some items were absent, the saved items are still shown in their saved order.
-- Reordering a view leaves every hidden key at its index, and loses or doubles no key. Arranging the same items by the result shows the view as it was left.
-- Each call fails only in the cases that are given above, and always does in those. It always ends, and never panics, given enough memory.
+- Newcomers go where the `newcomers` table says.
+- Reordering a view leaves every hidden key at its index, puts the visible keys in the chosen order, and loses or doubles no key.
+- Each call fails only in the cases that are given above, and always does in those. It reports the case and the indexes that are given there.
+- Each call ends, and never panics, given enough memory and a key function that does the same. No index or sum is left to be checked at run time.
 
-The code is generic, but the proofs are checked for records with a Text key, as in proved.stet, and not for every type or key function.
+proved.stet has three laws about several calls:
+- Applying the updated order again changes nothing.
+- After any number of updates, whichever items were absent in them, the saved items are still shown in their saved order. This law has no drags between the updates.
+- After a drag among current items, arranging the same items by the result shows the view as it was left, and each hidden item at the position that it had.
+
+**Where the proofs stop.** The code is generic, but its claims are proved for particular types, and not for every type or key function. Those of each call are proved for Int, Text and `(Text, Int)` keys, and `arrange`'s also for a key function that folds ASCII case. The three laws are proved for records with a Text key. That the package doesn't panic is checked again for your own types when you build.
 
 ## What's only tested
-- Which indexes and which case a failure reports, and its message.
-- That the key function is called once for each item.
+- The failures' messages.
+- That the key function is called once for each item, and that `:after_neighbor` is the default.
+- Keys that are records, variants, lists or borrowed text, and names that are folded by `unicode.name_key`.
 - That a million keys give the right answers. The speed is only measured.
+- That the example above prints what its comments say, that adding the package gives no warning of a panic, and that a key with its own `equals` is refused. test/importer.sh tries those in a new project.
 
-The tests also compare both calls with a slow model, on every pair of lists of up to four keys and on generated histories of updates and drags.
+The tests also compare both calls with a slow model, on every pair of lists of up to four keys, on generated lists and on generated histories of updates and drags. For `reorder_view` that includes which mistake is reported.

@@ -59,20 +59,22 @@ The keys of absent items stay in `order` for good. To forget one, filter it out 
 - Newcomers go where the `newcomers` table says.
 - Reordering a view leaves every hidden key at its index, puts the visible keys in the chosen order, and loses or doubles no key.
 - Each call fails only in the cases that are given above, and always does in those. It reports the case and the indexes that are given there.
-- Each call ends, and never panics, given enough memory and a key function that does the same. No index or sum is left to be checked at run time.
+- Each call ends, and never panics, given enough memory, a key type that isn't recursive and a key function that ends and never panics. No index or sum is left to be checked at run time.
 
 proved.stet has three laws about several calls:
 - Applying the updated order again changes nothing.
 - After any number of updates, whichever items were absent in them, the saved items are still shown in their saved order. This law has no drags between the updates.
 - After a drag among current items, arranging the same items by the result shows the view as it was left, and each hidden item at the position that it had.
 
-**Where the proofs stop.** The code is generic, but its claims are proved for particular types, and not for every type or key function. Those of each call are proved for Int, Text and `(Text, Int)` keys, and `arrange`'s also for a key function that folds ASCII case. The three laws are proved for records with a Text key. That the package doesn't panic is checked again for your own types when you build.
+**Where the proofs stop.** The code is generic, but its claims are proved for particular types, and not for every type or key function. Those of each call are proved for Int, Text and `(Text, Int)` keys, and `arrange`'s also for a key function that folds ASCII case. The three laws are proved for records with a Text key.
+
+Your build checks the package's indexes and sums again for your own types, but not the stack. A key of a recursive type, such as `type Trail = root | child(Trail, Int)`, is accepted, and one that's nested deeply enough makes the call panic as it's hashed or compared. To have every panic ruled out for your types and key function, write `must not panic` in the file that makes the calls. A release then refuses such a key, and you can use a list in its place.
 
 ## What's only tested
 - The failures' messages.
 - That the key function is called once for each item, and that `:after_neighbor` is the default.
 - Keys that are records, variants, lists or borrowed text, and names that are folded by `unicode.name_key`.
 - That a million keys give the right answers. The speed is only measured.
-- That the example above prints what its comments say, that adding the package gives no warning of a panic, and that a key with its own `equals` is refused. test/importer.sh tries those in a new project.
+- That the example above prints what its comments say, that adding the package gives no warning of a panic, that a key with its own `equals` is refused, and that a caller's `must not panic` accepts a list key and refuses a recursive one. test/importer.sh tries those in a new project.
 
 The tests also compare both calls with a slow model, on every pair of lists of up to four keys, on generated lists and on generated histories of updates and drags. For `reorder_view` that includes which mistake is reported.

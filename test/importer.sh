@@ -1,6 +1,6 @@
 #!/bin/sh
-# Follows README.md in a new project: adds the package, runs the example, and tries a key that
-# isn't allowed.
+# Follows README.md in a new project: adds the package, runs the example, and tries keys that
+# aren't allowed.
 set -eu
 
 package=$PWD
@@ -46,3 +46,26 @@ if stet check > ../checked 2>&1; then fail "a key with its own equality was acce
 for call in arrange reorder_view; do
   grep -q "unmet-trait: .$call. needs a key" ../checked || fail "$(cat ../checked)"
 done
+
+# Hashing a recursive key can run out of stack, and only the caller's `must not panic` catches that.
+release_with_key() {
+  cat > src/main.stet <<STET
+import local/saved_order { arrange, reorder_view }
+
+must not panic
+
+type Trail = $1
+
+fn main() {
+  trails: List<Trail> = [$2]
+  _ = reorder_view(arrange(trails, trail => trail, trails).order, trails)
+}
+STET
+  stet release > ../released 2>&1
+}
+
+release_with_key 'List<Int>' '[1]' || fail "$(cat ../released)"
+if release_with_key 'root | child(Trail, Int)' ':child(:root, 1)'; then
+  fail "a program that must not panic was released with a recursive key"
+fi
+grep -q 'unproved: .*value of a recursive type' ../released || fail "$(cat ../released)"

@@ -74,7 +74,7 @@ Your build checks the package's indexes and sums again for your own types, but n
 - The failures' messages.
 - That the key function is called once for each item, and that `:after_neighbor` is the default.
 - Keys that are records, variants, lists or borrowed text, and names that are folded by `unicode.name_key`.
-- That a million keys give the right answers. The speed is only measured.
+- That a million keys give the right answers, within 20 seconds a call. That catches quadratic work, and the speed is otherwise only measured.
 - That the example above prints what its comments say, that adding the package gives no warning of a panic, that a key with its own `equals` is refused, and that a caller's `must not panic` accepts a list key and refuses a recursive one. test/importer.sh tries those in a new project.
 
 The tests also compare both calls with a slow model, on every pair of lists of up to four keys, on generated lists and on generated histories of updates and drags. For `reorder_view` that includes which mistake is reported.

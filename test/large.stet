@@ -4,12 +4,18 @@ import saved_order { Placement, arrange, reorder_view }
 
 const size = 1_000_000
 
+// A job takes about a tenth of a second, and a quadratic one takes minutes.
+const time_limit = 20s
+
 data WrongAnswer { job: Text }
+data TooSlow { job: Text }
 
 fn check<E>(job: Str, is_right: fn() -> Bool fails E) {
   start = Clock.monotonic()
   if not is_right() { fail WrongAnswer { job } }
-  Console.print("{job}: {Clock.monotonic() - start}")
+  elapsed = Clock.monotonic() - start
+  Console.print("{job}: {elapsed}")
+  if elapsed > time_limit { fail TooSlow { job } }
 }
 
 fn main() {

@@ -63,7 +63,7 @@ The keys of absent items stay in `order` for good. To forget one, filter it out 
 
 proved.stet has three laws about several calls:
 - Applying the updated order again changes nothing.
-- After any number of updates, whichever items were absent in them, the saved items are still shown in their saved order. This law has no drags between the updates.
+- After any number of updates, and of drags among current items, the saved items that were in no reordered view are still shown in their saved order, whichever items were absent. An absent item keeps its index through a drag, so it may come back between other neighbors.
 - After a drag among current items, arranging the same items by the result shows the view as it was left, and each hidden item at the position that it had.
 
 **Where the proofs stop.** The code is generic, but its claims are proved for particular types, and not for every type or key function. Those of each call are proved for Int, Text and `(Text, Int)` keys, and `arrange`'s also for a key function that folds ASCII case. The three laws are proved for records with a Text key.

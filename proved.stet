@@ -20,39 +20,59 @@ pub proof fn apply_twice(items: [Entry], saved: [Text], first: Placement, second
   prove twice.order == once.order by { filter_all(twice.order, key => once.order.has(key)) }
 }
 
-pub data Update { items: List<Entry>, newcomers: Placement }
+// The items are arranged, and then a view of them is reordered. With no drag, the view is empty.
+pub data Visit { items: List<Entry>, newcomers: Placement, view: List<Text> }
 
-// However many updates there were in between, and whichever items were away in them, the ones that
-// were saved are shown in their saved order.
+// However many updates and drags there were in between, and whichever items were away in them, the
+// saved items that were in no reordered view are shown in their saved order.
 pub fn come_back(
-  between: [Update],
+  between: [Visit],
   later: [Entry],
   saved: [Text],
   newcomers: Placement,
 ) -> List<Text> {
+  spec untouched = saved.filter(key => between.all(visit => not visit.view.has(key)))
+
+  proved require every visit in between { is_view_of(visit.view, visit.items) }
+
   claim succeeds
-    == (later.all_distinct(id_of) and every update in between { update.items.all_distinct(id_of) })
+    == (later.all_distinct(id_of) and every visit in between { visit.items.all_distinct(id_of) })
   claim if succeeds {
-    result.filter(key => saved.has(key))
-      == without_repeats(saved).filter(key => later.map(id_of).has(key))
+    result.filter(key => untouched.has(key))
+      == without_repeats(saved)
+        .filter(key => untouched.has(key))
+        .filter(key => later.map(id_of).has(key))
   }
 
   var order = copy saved
-  for done, update in between {
+  for done, visit in between {
     invariant every at in 0..done { between[at].items.all_distinct(id_of) }
-    invariant every key in saved { order.has(key) }
-    invariant without_repeats(order).filter(key => saved.has(key)) == without_repeats(saved)
+    invariant every key in untouched { order.has(key) }
+    invariant without_repeats(order).filter(key => untouched.has(key))
+      == without_repeats(saved).filter(key => untouched.has(key))
 
-    next = arrange(update.items, id_of, order, update.newcomers).order
-    proof filter_again(next, key => without_repeats(order).has(key), key => saved.has(key))
-    prove without_repeats(next) == next
-    order = next
+    arranged = arrange(visit.items, id_of, order, visit.newcomers).order
+    proof filter_again(arranged, key => without_repeats(order).has(key), key => untouched.has(key))
+    prove every key in arranged { arranged.count_of(key) == 1 } by { distinct_once(arranged, key) }
+    prove is_view_of(visit.view, visit.items)
+    prove every key in visit.view { arranged.has(key) }
+    prove every key in visit.view { not untouched.has(key) }
+    dragged = reorder_view(arranged, visit.view)
+    proof hidden_keep_order(arranged, dragged, visit.view, untouched)
+    proof permutation_distinct(dragged, arranged, key => key)
+    proof permutation_has_same_items(dragged, arranged)
+    prove without_repeats(dragged) == dragged
+    order = dragged
   }
 
   last = arrange(later, id_of, order, newcomers)
-  proof filter_again(last.order, key => without_repeats(order).has(key), key => saved.has(key))
-  proof filters_commute(last.order, key => later.map(id_of).has(key), key => saved.has(key))
+  proof filter_again(last.order, key => without_repeats(order).has(key), key => untouched.has(key))
+  proof filters_commute(last.order, key => later.map(id_of).has(key), key => untouched.has(key))
   last.items.map(id_of)
+}
+
+spec fn is_view_of(view: [Text], items: [Entry]) -> Bool {
+  view.all_distinct(key => key) and every key in view { items.map(id_of).has(key) }
 }
 
 // After a drag in a filtered view, the next arrangement shows that view as it was left. Once the
@@ -122,6 +142,17 @@ proof fn unmoved_among_current(before: [Text], after: [Text], view: [Text], curr
   last = before.size - 1
   if last >= 0 {
     unmoved_among_current(before[..last], after[..last], view, current)
+  }
+}
+
+proof fn hidden_keep_order(before: [Text], after: [Text], view: [Text], hidden: [Text]) {
+  require hidden_unmoved(before, after, view), every key in view { not hidden.has(key) }
+  require every index, key in before { not view.has(key) or view.has(after[index]) }
+  claim after.filter(key => hidden.has(key)) == before.filter(key => hidden.has(key))
+
+  last = before.size - 1
+  if last >= 0 {
+    hidden_keep_order(before[..last], after[..last], view, hidden)
   }
 }
 

@@ -104,6 +104,11 @@ test "visible keys trade places, and hidden ones keep their indexes" {
   expect reordered("aPbQRcS", "cab") == "cPaQRbS"
 }
 
+test "an item that's absent during a drag comes back to its index, and not to its neighbors" {
+  (_, order) = arranged("abc", "aPbc", :after_neighbor)
+  expect arranged("aPbc", reordered(order, "cab"), :after_neighbor).0 == "cPab"
+}
+
 test "a view of everything becomes the order" { expect reordered("abc", "bca") == "bca" }
 
 test "a view that wasn't reordered changes nothing" {

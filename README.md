@@ -33,7 +33,7 @@ demo/main.stet is a longer example, which follows a menu through two updates.
 ## The calls
 Both take time in proportion to their input, about a tenth of a second for a million Int keys. Storing the order is up to you.
 
-A key can be of any copyable type that a Map accepts, such as a Text, a tuple or a record. A type with its own `equals` isn't one, so it doesn't compile. To ignore case, fold it in the key function, as in `column => unicode.name_key(column.id)`. That function is only applied to the items, so the keys in `saved` and `view` have to be folded already.
+A key can be of any copyable type that a Map accepts, such as a Text, a tuple or a record. A type with its own `equals` isn't one, so it doesn't compile. To ignore case, fold it in the key function, as in `column => unicode.name_key(column.id)`. That function is only applied to the items, so the keys in `saved` and `view` have to be folded already. If you start folding later, fold the stored order too, or its items count as new.
 
 **`arrange(items, key, saved, newcomers = :after_neighbor)`** returns `items`, which are copies of yours in the order to show, and `order`, which is the list of keys to save. It fails with `DuplicateKey` if two items have the same key. Its `second` is the lowest index whose key is also earlier, and `first` is that earlier index. If `saved` repeats a key, its first place counts.
 

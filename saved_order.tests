@@ -109,6 +109,12 @@ test "an item that's absent during a drag comes back to its index, and not to it
   expect arranged("aPbc", reordered(order, "cab"), :after_neighbor).0 == "cPab"
 }
 
+test "a view with an absent key keeps a hidden key's index, but can move its item on the screen" {
+  (shown, order) = arranged("ha", "Pha", :after_neighbor)
+  expect shown == "ha"
+  expect arranged("ha", reordered(order, "aP"), :after_neighbor) == ("ah", "ahP")
+}
+
 test "a view of everything becomes the order" { expect reordered("abc", "bca") == "bca" }
 
 test "a view that wasn't reordered changes nothing" {

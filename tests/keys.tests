@@ -90,3 +90,10 @@ test "saved and visible keys are compared as they are, without the key function"
   expect order.join(" ") == "Size name size"
   expect reorder_view(order, ["size", "Name"]) fails :not_in_order(1)
 }
+
+test "an order that was saved before keys were folded still applies once it's folded too" {
+  names: List<Text> = ["Name", "Size"]
+  saved: List<Text> = ["Size", "Name", "SIZE"]
+  expect arrange(names, folded, saved).items == names
+  expect arrange(names, folded, saved.map(folded)).items == names.reversed()
+}

@@ -1,5 +1,7 @@
 // Compares the package with a slow model that's written from the spec's words.
-import saved_order { DuplicateKey, Placement, ViewError, arrange, reorder_view }
+import saved_order {
+  DuplicateKey, Placement, ViewError, Zone, arrange, arrange_in_zones, reorder_view,
+}
 
 // With so few keys, generated lists often overlap.
 type Id = Int where 0 <= it < 12
@@ -146,6 +148,63 @@ test "a history of updates and drags agrees with the model" (steps: List<Step>) 
         expect after.filter(key => view.has(key)) == view
         for index, key in before { expect view.has(key) or after[index] == key }
       }
+    }
+  }
+}
+
+// The zone of each id.
+type Zones = [Zone; 12]
+
+const first_to_last: [Zone; 5] = [:locked_start, :pinned_start, :free, :pinned_end, :locked_end]
+
+fn rank(zone: Zone) -> Int { first_to_last.find(zone) else panic("every zone is listed") }
+
+fn is_locked(zone: Zone) -> Bool { zone is :locked_start | :locked_end }
+
+// Sorts the current keys by their zones, and then by the order that applies in each.
+fn model_screen(current: [Id], zones: Zones, order: [Id]) -> List<Id> {
+  current.sorted_by(key => {
+    place = if is_locked(zones[key]) { current.find(key) } else { order.find(key) }
+    (rank(zones[key]), place else panic("a current key is in both"))
+  })
+}
+
+fn expect_model_zones(current: [Id], zones: Zones, saved: [Id], newcomers: Placement) {
+  arrangement = arrange_in_zones(current, key => key, key => zones[key], saved, newcomers)
+  order = model_order(current, saved, newcomers)
+  screen = model_screen(current, zones, order)
+  expect arrangement.order == order
+  expect arrangement.items() == screen
+  for zone in Zone.all {
+    expect arrangement.items_in(zone) == screen.filter(key => zones[key] == zone)
+  }
+}
+
+// Every way to give zones to the keys 0, 1 and 2. The others are free.
+fn all_small_zones() -> List<Zones> {
+  List.filled_by(125, number => {
+    var zones: Zones = [:free; 12]
+    for key in 0..3 { zones[key] = Zone.all[number / Int(5).pow(key) % 5] }
+    zones
+  })
+}
+
+test "arrange_in_zones agrees with the model" (
+  keys: List<Id>,
+  zones: Zones,
+  saved: List<Id>,
+  newcomers: Placement,
+) {
+  expect_model_zones(without_repeats(keys), zones, saved, newcomers)
+}
+
+test "arrange_in_zones agrees with the model in every small case" {
+  newcomers = each(Placement.all)
+  lists = all_lists(4, 3)
+  defaults: List<List<Id>> = [[0, 1, 2], [2, 0, 1]]
+  for zones in all_small_zones() {
+    for current in defaults {
+      for saved in lists { expect_model_zones(current, zones, saved, newcomers) }
     }
   }
 }

@@ -1,6 +1,7 @@
 // Compares the package with a slow model that's written from the spec's words.
 import saved_order {
-  DuplicateKey, Placement, ViewError, Zone, arrange, arrange_in_zones, reorder_view,
+  DuplicateKey, Placement, ViewError, Zone, ZoneError, arrange, arrange_in_zones, reorder_in_zones,
+  reorder_view,
 }
 
 // With so few keys, generated lists often overlap.
@@ -205,6 +206,110 @@ test "arrange_in_zones agrees with the model in every small case" {
   for zones in all_small_zones() {
     for current in defaults {
       for saved in lists { expect_model_zones(current, zones, saved, newcomers) }
+    }
+  }
+}
+
+// Every mistake that only the zones make one, by kind and then by index.
+fn zone_mistakes(current: [Id], zones: Zones, view: [Id]) -> List<ZoneError> {
+  var found = List<ZoneError>()
+  for index, key in view {
+    if not current.has(key) { found.push(:no_zone(index)) }
+  }
+
+  for index, key in view {
+    if index > 0 and rank(zones[key]) < rank(zones[view[index - 1]]) {
+      found.push(:zone_out_of_order(index))
+    }
+  }
+
+  for index, key in view {
+    if index > 0 and is_locked(zones[key]) and zones[view[index - 1]] == zones[key] {
+      if current.find(key) is some(place) and current[place + 1..].has(view[index - 1]) {
+        found.push(:locked_out_of_order(index))
+      }
+    }
+  }
+
+  found
+}
+
+type Outcome = accepted(List<Id>) | bad_view(ViewError) | bad_zones(ZoneError)
+
+// The first visible key of a zone in the order gives way to its first in the view, and so on.
+fn model_drag(current: [Id], zones: Zones, order: [Id], view: [Id]) -> Outcome {
+  if mistakes(order, view).first() is some(mistake) { return :bad_view(mistake) }
+  if zone_mistakes(current, zones, view).first() is some(mistake) { return :bad_zones(mistake) }
+
+  var dragged = copy order
+  for index, key in order {
+    if is_locked(zones[key]) or not view.has(key) { continue }
+    peers = view.filter(other => zones[other] == zones[key])
+    dragged[index] = peers[order[..index].count(other => peers.has(other))]
+  }
+
+  :accepted(dragged)
+}
+
+fn drag_outcome(current: [Id], zones: Zones, saved: [Id], view: [Id]) -> Outcome {
+  arrangement = arrange_in_zones(current, key => key, key => zones[key], saved)
+  order = reorder_in_zones(arrangement, view) catch error {
+    return match error {
+      ViewError(mistake) => :bad_view(mistake)
+      ZoneError(mistake) => :bad_zones(mistake)
+    }
+  }
+
+  :accepted(order)
+}
+
+fn screen_of(current: [Id], zones: Zones, saved: [Id]) -> List<Id> {
+  arrange_in_zones(current, key => key, key => zones[key], saved).items()
+}
+
+// Compares a drag with the model, and checks what the user sees afterward if it's accepted.
+fn expect_model_drag(current: [Id], zones: Zones, saved: [Id], view: [Id]) {
+  order = model_order(current, saved, :after_neighbor)
+  outcome = drag_outcome(current, zones, saved, view)
+  expect outcome == model_drag(current, zones, order, view)
+
+  before = screen_of(current, zones, saved)
+  if view == before.filter(key => view.has(key)) { expect outcome == :accepted(order) }
+  if outcome is :accepted(dragged) {
+    after = screen_of(current, zones, dragged)
+    expect after.filter(key => view.has(key)) == view
+    for index, key in before { expect view.has(key) or after[index] == key }
+  }
+}
+
+test "reorder_in_zones agrees with the model" (
+  keys: List<Id>,
+  zones: Zones,
+  saved: List<Id>,
+  view: List<Id>,
+) {
+  // One kind of mistake hides the next, so they're taken away in turn.
+  current = without_repeats(keys)
+  distinct = without_repeats(view)
+  in_order = distinct.filter(key => current.has(key) or saved.has(key))
+  zoned = distinct.filter(key => current.has(key))
+  by_zone = zoned.sorted_by(key => rank(zones[key]))
+  allowed = model_screen(current, zones, zoned + current).filter(key => zoned.has(key))
+  as_shown = screen_of(current, zones, saved).filter(key => zoned.has(key))
+  for tried in [view, distinct, in_order, zoned, by_zone, allowed, as_shown] {
+    expect_model_drag(current, zones, saved, tried)
+  }
+
+  expect drag_outcome(current, zones, saved, allowed) is :accepted(_)
+}
+
+test "reorder_in_zones agrees with the model in every small case" {
+  // The key 3 is absent, and 4 is in no order.
+  views = all_lists(5, 3)
+  orders: List<List<Id>> = [[0, 1, 2, 3], [2, 3, 1, 0], [3, 1, 0]]
+  for zones in all_small_zones() {
+    for saved in orders {
+      for view in views { expect_model_drag([0, 1, 2], zones, saved, view) }
     }
   }
 }

@@ -1,5 +1,8 @@
 // Examples of tables with pinned and locked columns.
-import saved_order { DuplicateKey, Placement, Zone, ZonedArrangement, arrange, arrange_in_zones }
+import saved_order {
+  DuplicateKey, Placement, ViewError, Zone, ZoneError, ZonedArrangement, arrange_in_zones,
+  reorder_in_zones,
+}
 
 // Each word stands for an item and for its key. `zones` has the words of each zone, between
 // slashes.
@@ -106,4 +109,60 @@ test "the key and zone functions are each called once for each item" {
   )
   expect keyed == [1, 2, 3]
   expect zoned == [1, 2, 3]
+}
+
+// Writes a view back into the arrangement that shows k m / b a / d c / e / z.
+fn dragged(view: Str) -> Text {
+  reorder_in_zones(five_zones(mixed_order), words(view)).join(" ")
+}
+
+test "a view that's written back as it was shown changes nothing" {
+  expect dragged(each("k m b a d c e z", "", "m a d z")) == mixed_order
+}
+
+test "visible keys trade places within their own zone, and the rest keep their indexes" {
+  expect dragged("k m a b c d e z") == "z c a P m e d b k"
+  expect shown(five_zones("z c a P m e d b k")) == "k m / a b / c d / e / z"
+  expect dragged("m c d z") == "z c b P m e d a k"
+}
+
+test "keys that are pinned at the end can be dragged too" {
+  arrangement = arranged("a x y", "- / - / - / x y / -", "x a y")
+  expect reorder_in_zones(arrangement, words("a y x")) == words("y a x")
+}
+
+test "a key can't be dragged out of its zone" {
+  expect dragged("k d b") fails ZoneError.zone_out_of_order(2)
+  expect dragged("b k") fails ZoneError.zone_out_of_order(1)
+  expect dragged("z k") fails ZoneError.zone_out_of_order(1)
+}
+
+test "locked keys can't be dragged past each other" {
+  expect dragged("m k b") fails ZoneError.locked_out_of_order(1)
+
+  at_end = arranged("x y z a", "- / - / - / - / x y z", "z y x a")
+  expect reorder_in_zones(at_end, words("a x z")) == words("z y x a")
+  expect reorder_in_zones(at_end, words("a z x")) fails ZoneError.locked_out_of_order(2)
+}
+
+test "an absent key has no zone" { expect dragged("P") fails ZoneError.no_zone(0) }
+
+test "an earlier kind of mistake is reported first, even at a later index" {
+  expect dragged("m k d b") fails ZoneError.zone_out_of_order(3)
+  expect dragged("d b P") fails ZoneError.no_zone(2)
+  expect dragged("P Q") fails ViewError.not_in_order(1)
+  expect dragged("d d P") fails ViewError.repeated_in_view(1)
+}
+
+test "a key that was saved twice doesn't stop a drag" {
+  expect reorder_in_zones(arranged("a b", "", "a b a"), words("b a")) == words("b a")
+}
+
+test "a refusal by the zones says where the problem is" {
+  expect "{ZoneError.no_zone(2)}"
+    == "the view's key at index 2 is no current item's, so it has no zone"
+  expect "{ZoneError.zone_out_of_order(3)}"
+    == "the view's key at index 3 follows a key of a later zone"
+  expect "{ZoneError.locked_out_of_order(1)}"
+    == "the view's locked key at index 1 is out of its default order"
 }

@@ -1,10 +1,10 @@
 // Runs a million keys through each call, in the shapes that would make a careless version
 // quadratic.
-import saved_order { Placement, arrange, reorder_view }
+import saved_order { Placement, Zone, arrange, arrange_in_zones, reorder_in_zones, reorder_view }
 
 const size = 1_000_000
 
-// A job takes about a tenth of a second, and a quadratic one takes minutes.
+// A job takes well under a second, and a quadratic one takes minutes.
 const time_limit = 20s
 
 data WrongAnswer { job: Text }
@@ -44,4 +44,43 @@ fn main() {
 
   swapped = items.map(key => if key % 2 == 0 { size - 2 - key } else { key })
   check("half in view", () => reorder_view(items, even_backward) == swapped)
+
+  check_zones(items)
+}
+
+// Every fifth key is in the same zone.
+fn zone_of(key: Int) -> Zone { Zone.all[key % 5] }
+
+// The keys zone by zone, with each zone in the order of the list that's given for its kind.
+fn screen(locked: [Int], movable: [Int]) -> List<Int> {
+  Zone.all.flat_map(zone => {
+    keys = if zone.is_locked { locked } else { movable }
+    keys.filter(key => zone_of(key) == zone)
+  })
+}
+
+fn check_zones(items: [Int]) {
+  backward = items.reversed()
+  by_default = screen(items, items)
+  flipped = screen(items, backward)
+  for newcomers in Placement.all {
+    check("all new in zones, {newcomers.name}", () => {
+      arrange_in_zones(items, key => key, zone_of, [], newcomers).items() == by_default
+    })
+  }
+
+  check("all saved in zones", () => {
+    arrange_in_zones(items, key => key, zone_of, backward).items() == flipped
+  })
+
+  // Reversing a zone puts each of its keys as far from the end as it was from the start.
+  arrangement = arrange_in_zones(items, key => key, zone_of, items)
+  mirrored = items.map(key => {
+    if zone_of(key).is_locked { key } else { size - 5 - key + 2 * (key % 5) }
+  })
+
+  check("zones reversed", () => reorder_in_zones(arrangement, flipped) == mirrored)
+
+  all_locked = arrange_in_zones(items, key => key, _ => :locked_end, backward)
+  check("all locked in view", () => reorder_in_zones(all_locked, items) == backward)
 }

@@ -1,5 +1,7 @@
 // Tries keys that are made of several parts, and names that ignore case.
-import saved_order { DuplicateKey, Placement, arrange, reorder_view }
+import saved_order {
+  DuplicateKey, Placement, Zone, arrange, arrange_in_zones, reorder_in_zones, reorder_view,
+}
 import unicode
 
 type Id = Int where 0 <= it < 12
@@ -18,7 +20,19 @@ fn expect_same_as_ids<K: Key + Copy>(
   expect by_key.items == by_id.items
   expect by_key.order == by_id.order.map(key_of)
   expect reorder_view(by_key.order, view.map(key_of)) == reorder_view(by_id.order, view).map(key_of)
+
+  zoned_by_id = arrange_in_zones(current, id => id, zone_of, saved, newcomers)
+  zoned_by_key = arrange_in_zones(current, key_of, zone_of, saved.map(key_of), newcomers)
+  expect zoned_by_key.items() == zoned_by_id.items()
+  expect zoned_by_key.order == by_key.order
+
+  // Arranging by the view gives one that the zones allow.
+  allowed = arrange_in_zones(current, id => id, zone_of, view).items().filter(id => view.has(id))
+  expect reorder_in_zones(zoned_by_key, allowed.map(key_of))
+    == reorder_in_zones(zoned_by_id, allowed).map(key_of)
 }
+
+fn zone_of(id: Id) -> Zone { Zone.all[id % 5] }
 
 data Field { source: Text, column: Int }
 type Slot = separator | action(Int) | submenu(Text, Int?)
@@ -60,6 +74,19 @@ test "a compound key is only repeated or found if all of its parts match" {
   expect reorder_view(cells[..3], cells) fails :repeated_in_view(3)
   expect reorder_view(cells, [(2, 1)]) fails :repeated_in_order(3)
   expect reorder_view(cells, [(1, 1), (2, 2)]) fails :not_in_order(1)
+}
+
+test "with zones too, items and keys may be borrowed text" {
+  saved = "size,owner,name,check".split(',').list()
+  arrangement = arrange_in_zones(
+    "check name size".words().list(),
+    word => word,
+    word => if word == "check" { :locked_start } else { :free },
+    saved,
+  )
+  expect arrangement.items().join(" ") == "check size name"
+  expect reorder_in_zones(arrangement, "check name size".words().list()).join(",")
+    == "name,owner,size,check"
 }
 
 // A type with its own `equals` can't be a key, which test/importer.sh checks. So to ignore case,

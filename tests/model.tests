@@ -313,3 +313,28 @@ test "reorder_in_zones agrees with the model in every small case" {
     }
   }
 }
+
+// A change gives new items and zones. A move drags those of its keys that are current, as far as
+// the zones allow.
+type ZonedStep = change(List<Id>, Zones, Placement) | move(List<Id>)
+
+test "a history of updates, new zones and drags agrees with the model" (steps: List<ZonedStep>) {
+  var current = List<Id>(), zones: Zones = [:free; 12], saved = List<Id>()
+  for step in steps {
+    match step {
+      :change(keys, new_zones, newcomers) => {
+        current = without_repeats(keys)
+        zones = new_zones
+        expect_model_zones(current, zones, saved, newcomers)
+        saved = arrange_in_zones(current, key => key, key => zones[key], saved, newcomers).order
+      }
+      :move(keys) => {
+        view = model_screen(current, zones, keys + current).filter(key => keys.has(key))
+        expect_model_drag(current, zones, saved, view)
+        arrangement = arrange_in_zones(current, key => key, key => zones[key], saved)
+        saved = reorder_in_zones(arrangement, view)
+        expect_model_zones(current, zones, saved, :after_neighbor)
+      }
+    }
+  }
+}

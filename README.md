@@ -30,8 +30,47 @@ fn main() {
 
 demo/main.stet is a longer example, which follows a menu through two updates.
 
+## A table with zones
+Zones keep some items at either end, whatever was saved. Here the checkbox is always first and the actions always last, and the user has frozen the name at the start.
+
+```stet
+import local/saved_order { Zone, arrange_in_zones, reorder_in_zones }
+
+data Column { id: Text, zone: Zone = :free }
+
+fn ids(columns: [Column]) -> Text { columns.map(column => column.id).join(" ") }
+
+fn main() {
+  // Today's columns, in their default order. "date" is new.
+  columns = [
+    Column { id: "check", zone: :locked_start },
+    Column { id: "name", zone: :pinned_start },
+    Column { id: "date" },
+    Column { id: "size" },
+    Column { id: "actions", zone: :locked_end },
+  ]
+
+  // Load the order from wherever you keep it.
+  var stored: Text = "check size name actions"
+  saved = stored.words().map(id => copy id)
+
+  arrangement = arrange_in_zones(columns, column => column.id, column => column.zone, saved)
+  Console.print(ids(arrangement.items()))  // check name size date actions
+  Console.print(ids(arrangement.items_in(:free)))  // size date
+
+  // The user drags "date" in front of "size". Save the result, and not the view itself.
+  to_save = reorder_in_zones(arrangement, ["check", "name", "date", "size", "actions"])
+  stored = to_save.join(" ")
+  Console.print(stored)  // check date name size actions
+
+  // Arrange again, both to draw the table and to be ready for the next drag.
+  redrawn = arrange_in_zones(columns, column => column.id, column => column.zone, to_save)
+  Console.print(ids(redrawn.items()))  // check name date size actions
+}
+```
+
 ## The calls
-Both take time in proportion to their input, about a tenth of a second for a million Int keys. Storing the order is up to you.
+Each takes time in proportion to its input. For a million Int keys that's about a tenth of a second, or three tenths for a drag with zones. Storing the order is up to you.
 
 A key can be of any copyable type that a Map accepts, such as a Text, a tuple or a record. A type with its own `equals` isn't one, so it doesn't compile. To ignore case, fold it in the key function, as in `column => unicode.name_key(column.id)`. That function is only applied to the items, so the keys in `saved` and `view` have to be folded already. If you start folding later, fold the stored order too, or its items count as new.
 
@@ -52,6 +91,26 @@ The keys of absent items stay in `order` for good. To forget one, filter it out 
 | `:repeated_in_view(index)` | `view[index]` is also earlier in the view. |
 | `:repeated_in_order(index)` | `order[index]` is visible, and is also earlier in the order. |
 | `:not_in_order(index)` | `view[index]` isn't in the order. |
+
+**`arrange_in_zones(items, key, zone, saved, newcomers = :after_neighbor)`** also asks `zone` for each item's `Zone`. In its result, `items()` is all the items to show, zone by zone, and `items_in(zone)` is those of one zone. Its `order` and its failure are exactly `arrange`'s. Zones aren't saved and may differ on every call, so an item that's unpinned goes back to its saved place.
+
+| `Zone`, from first to last | Its items follow |
+|-|-|
+| `:locked_start` | The default order, whatever was saved. |
+| `:pinned_start` | The updated order. |
+| `:free` | The updated order. |
+| `:pinned_end` | The updated order. |
+| `:locked_end` | The default order, whatever was saved. |
+
+**`reorder_in_zones(arrangement, view)`** returns the order to save after a drag in what `arrange_in_zones` returned. `view` is the visible keys as they now stand on the screen, from any of the zones. Those of each pinned or free zone trade places among themselves, and locked, hidden and absent keys keep their indexes. The arrangement doesn't change, so arrange by the result before the next drag.
+
+It fails with the `ViewError` that `reorder_view` would give for the arrangement's order, which never repeats a key. If there's none, it fails with the first of these that applies, at the lowest index where it does.
+
+| `ZoneError` | The mistake |
+|-|-|
+| `:no_zone(index)` | `view[index]` is no current item's key. |
+| `:zone_out_of_order(index)` | The zone of `view[index]` comes before that of the key just before it. |
+| `:locked_out_of_order(index)` | `view[index]` is locked, and the key just before it is in the same zone but later in the default order. |
 
 ## What's proved
 - Every current item appears exactly once, and nothing else does. The items are shown in the updated order.
@@ -75,6 +134,6 @@ Your build checks the package's indexes and sums again for your own types, but n
 - That the key function is called once for each item, and that `:after_neighbor` is the default.
 - Keys that are records, variants, lists or borrowed text, and names that are folded by `unicode.name_key`.
 - That a million keys give the right answers, within 20 seconds a call. That catches quadratic work, and the speed is otherwise only measured.
-- That the example above prints what its comments say, that adding the package gives no warning of a panic, that a key with its own `equals` is refused, and that a caller's `must not panic` accepts a list key and refuses a recursive one. test/importer.sh tries those in a new project.
+- That the examples above print what their comments say, that adding the package gives no warning of a panic, that a key with its own `equals` is refused, and that a caller's `must not panic` accepts a list key and refuses a recursive one. test/importer.sh tries those in a new project.
 
 The tests also compare both calls with a slow model, on every pair of lists of up to four keys, on generated lists and on generated histories of updates and drags. For `reorder_view` that includes which mistake is reported.

@@ -21,7 +21,7 @@ pub type ZonedArrangement<T, K: Key> {
   // The current keys in their default order, and the zone of each. A drag is checked against these.
   current: Set<K>,
   zones: List<Zone>,
-} where zones.size == current.size
+} where current.size <= zones.size
 
 // Why the zones don't allow a view. Of several mistakes, the first case here that applies is
 // reported, at its lowest index in the view.

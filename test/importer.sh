@@ -1,5 +1,5 @@
 #!/bin/sh
-# Follows README.md in a new project: adds the package, runs the example, and tries keys that
+# Follows README.md in a new project: adds the package, runs the examples, and tries keys that
 # aren't allowed.
 set -eu
 
@@ -19,12 +19,17 @@ fail() {
 stet add "$package" local/saved_order > ../added 2>&1 || fail "$(cat ../added)"
 if grep -i -E 'unproved|not proved|panic' ../added; then fail "adding the package gave a warning"; fi
 
-# The comment after each print in the example is the line that it should print.
-sed -n '/^```stet$/,/^```$/p' "$package/README.md" | sed '/^```/d' > src/main.stet
-sed -n 's|^ *Console\.print(.*)  // ||p' src/main.stet > ../expected
-[ -s ../expected ] || fail "README.md has no example that says what it prints"
-stet run > ../printed
-diff -u ../expected ../printed
+# The comment after each print in an example is the line that it should print.
+for example in 1 2; do
+  awk -v wanted="$example" '
+    /^```/ { is_inside = ($0 == "```stet" && ++seen == wanted); next }
+    is_inside
+  ' "$package/README.md" > src/main.stet
+  sed -n 's|^ *Console\.print(.*)  // ||p' src/main.stet > ../expected
+  [ -s ../expected ] || fail "README.md has no example $example that says what it prints"
+  stet run > ../printed
+  diff -u ../expected ../printed
+done
 
 # The claims rely on equal keys being identical, so a looser equality has to be refused.
 cat > src/main.stet <<'STET'
@@ -50,7 +55,7 @@ done
 # Hashing a recursive key can run out of stack, and only the caller's `must not panic` catches that.
 release_with_key() {
   cat > src/main.stet <<STET
-import local/saved_order { arrange, reorder_view }
+import local/saved_order { arrange, arrange_in_zones, reorder_in_zones, reorder_view }
 
 must not panic
 
@@ -59,6 +64,7 @@ type Trail = $1
 fn main() {
   trails: List<Trail> = [$2]
   _ = reorder_view(arrange(trails, trail => trail, trails).order, trails)
+  _ = reorder_in_zones(arrange_in_zones(trails, trail => trail, _ => :free, trails), trails)
 }
 STET
   stet release > ../released 2>&1

@@ -49,7 +49,7 @@ fn main() {
 }
 
 // Every fifth key is in the same zone.
-fn zone_of(key: Int) -> Zone { Zone.all[key % 5] }
+fn zone_of(key: Int) -> Zone { Zone.all[key.floor_mod(5)] }
 
 // The keys zone by zone, with each zone in the order of the list that's given for its kind.
 fn screen(locked: [Int], movable: [Int]) -> List<Int> {

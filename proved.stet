@@ -1,10 +1,15 @@
 // Laws about several calls, and the types that the calls are proved for. This file is only here for
 // its proofs, and users can't import it.
-import ./saved_order { Placement, arrange, distinct_once, reorder_view, without_repeats }
+import ./saved_order {
+  Placement, Zone, arrange, arrange_in_zones, distinct_once, filter_again, filter_by_key,
+  reorder_view, without_repeats,
+}
 
-pub data Entry { id: Text, label: Text }
+pub data Entry { id: Text, label: Text, zone: Zone }
 
 fn id_of(entry: Entry) -> Text { entry.id }
+
+fn zone_of(entry: Entry) -> Zone { entry.zone }
 
 // Applying the updated order again changes nothing, wherever newcomers would go the second time.
 pub proof fn apply_twice(items: [Entry], saved: [Text], first: Placement, second: Placement) {
@@ -111,10 +116,86 @@ spec fn hidden_unmoved(before: [Text], after: [Text], view: [Text]) -> Bool {
   after.size == before.size and every index, key in before { view.has(key) or after[index] == key }
 }
 
+// Whatever was saved, and so after any drag, the screen never goes back to an earlier zone, and
+// each locked zone is in its default order.
+pub proof fn zones_hold(items: [Entry], saved: [Text], newcomers: Placement) {
+  require items.all_distinct(id_of)
+
+  claim {
+    screen = arrange_in_zones(items, id_of, zone_of, saved, newcomers).items()
+    (every index in 1..screen.size { Int(screen[index - 1].zone) <= Int(screen[index].zone) })
+      and every zone: Zone {
+        if zone is :locked_start | :locked_end { ids_in(screen, zone) == ids_in(items, zone) }
+      }
+  }
+
+  arrangement = arrange_in_zones(items, id_of, zone_of, saved, newcomers)
+  screen = arrangement.items()
+  prove every zone: Zone {
+    every entry in arrangement.items_in(zone) { entry.zone == zone }
+  }
+
+  prove every zone: Zone {
+    screen.filter(entry => entry.zone == zone) == arrangement.items_in(zone)
+  } by {
+    prove every other: Zone {
+      arrangement.items_in(other).filter(entry => entry.zone == zone)
+        == if other == zone { arrangement.items_in(other) } else { [] }
+    } by {
+      if other == zone {
+        filter_all(arrangement.items_in(other), entry => entry.zone == zone)
+      } else {
+        filter_none(arrangement.items_in(other), entry => entry.zone == zone)
+      }
+    }
+
+    cases zone
+  }
+
+  prove every zone: Zone {
+    ids_in(items, zone) == items.map(id_of).filter(key => arrangement.zone_of(key) == zone)
+  } by {
+    filter_by_key(
+      items,
+      id_of,
+      entry => entry.zone == zone,
+      key => arrangement.zone_of(key) == zone,
+    )
+  }
+}
+
+spec fn ids_in(items: [Entry], zone: Zone) -> List<Text> {
+  items.filter(entry => entry.zone == zone).map(id_of)
+}
+
+// Applying the updated order again changes nothing with zones either.
+pub proof fn apply_twice_in_zones(
+  items: [Entry],
+  saved: [Text],
+  first: Placement,
+  second: Placement,
+) {
+  require items.all_distinct(id_of)
+
+  claim {
+    once = arrange_in_zones(items, id_of, zone_of, saved, first)
+    twice = arrange_in_zones(items, id_of, zone_of, once.order, second)
+    twice.order == once.order and every zone: Zone {
+      twice.items_in(zone).map(id_of) == once.items_in(zone).map(id_of)
+    }
+  }
+
+  once = arrange_in_zones(items, id_of, zone_of, saved, first)
+  twice = arrange_in_zones(items, id_of, zone_of, once.order, second)
+  prove twice.order == once.order by { filter_all(twice.order, key => once.order.has(key)) }
+  prove every key: Text { twice.zone_of(key) == once.zone_of(key) }
+  prove every zone: Zone { twice.keys_in(zone) == once.keys_in(zone) }
+}
+
 // Generic code is only proved for the types and key functions that it's given. These have the
 // calls' own claims proved for a compound key, and for a key function that ignores case.
 
-pub data Field { source: Text, column: Int }
+pub data Field { source: Text, column: Int, zone: Zone }
 
 pub fn with_compound_keys(
   fields: [Field],
@@ -124,6 +205,13 @@ pub fn with_compound_keys(
 ) {
   _ = arrange(fields, field => (field.source, field.column), saved, newcomers)
   _ = reorder_view(saved, view)
+  _ = arrange_in_zones(
+    fields,
+    field => (field.source, field.column),
+    field => field.zone,
+    saved,
+    newcomers,
+  )
 }
 
 pub fn ignoring_case(items: [Entry], saved: [Text], newcomers: Placement) {
@@ -154,11 +242,6 @@ proof fn hidden_keep_order(before: [Text], after: [Text], view: [Text], hidden: 
   if last >= 0 {
     hidden_keep_order(before[..last], after[..last], view, hidden)
   }
-}
-
-proof fn filter_again<K: Exact>(keys: [K], wide: fn(K) -> Bool, narrow: fn(K) -> Bool) {
-  require every key in keys { wide(key) or not narrow(key) }
-  claim identical(keys.filter(wide).filter(narrow), keys.filter(narrow))
 }
 
 proof fn filters_commute<K: Exact>(keys: [K], a: fn(K) -> Bool, b: fn(K) -> Bool) {

@@ -13,7 +13,7 @@ pub table Zone | is_locked: Bool {
   locked_end   | true
 }
 
-pub type ZonedArrangement<T, K: Key> {
+pub type ZonedArrangement<T, K: Key + Copy> {
   // The order to save, which is the one that `arrange` gives.
   pub readonly order: List<K>,
   // The items that each zone shows.
@@ -47,14 +47,23 @@ ZoneError is Shown {
 }
 
 // The current items, in the order to show them.
-pub fn ZonedArrangement.items<T: Copy, K: Key>(self) -> List<T> {
+pub fn ZonedArrangement.items<T: Copy, K: Key + Copy>(self) -> List<T> {
+  claim identical(
+    result,
+    @items_in(:locked_start)
+      + @items_in(:pinned_start)
+      + @items_in(:free)
+      + @items_in(:pinned_end)
+      + @items_in(:locked_end),
+  )
+
   Zone.all.flat_map(zone => copy @items_in(zone))
 }
 
 // One zone's items, in the order to show them.
 pub fn ZonedArrangement.items_in(self, zone: Zone) -> [T] { @by_zone[Int(zone)] }
 
-fn ZonedArrangement.zone_of(self, key: K) -> Zone? { @zones[try @current.position(key)] }
+internal fn ZonedArrangement.zone_of(self, key: K) -> Zone? { @zones[try @current.position(key)] }
 
 // Arranges items as `arrange` does, but shows them zone by zone.
 pub fn arrange_in_zones<T: Copy, K: Key + Copy>(
@@ -64,20 +73,110 @@ pub fn arrange_in_zones<T: Copy, K: Key + Copy>(
   saved: [K],
   newcomers: Placement = :after_neighbor,
 ) -> ZonedArrangement<T, K> fails DuplicateKey {
+  spec keys = items.map(key)
+
+  claim never panics
+  claim terminates
+  claim succeeds == keys.all_distinct(each => each)
+  claim if fails duplicate { is_first_duplicate(duplicate, keys) }
+
+  // Zones never change the order to save.
+  claim if succeeds { result.order == arrange(items, key, saved, newcomers).order }
+  claim if succeeds { is_update(result.order, keys, without_repeats(saved)) }
+
+  // Every current item appears exactly once.
+  claim if succeeds { is_permutation(result.items(), items) }
+
+  // Each zone shows just its own items, in the default order if it's locked and otherwise in the
+  // updated order.
+  claim if succeeds {
+    every each: Zone {
+      every item in result.items_in(each) { zone(item) == each }
+    }
+  }
+
+  claim if succeeds {
+    every each: Zone { result.items_in(each).map(key) == result.keys_in(each) }
+  }
+
+  // A drag will be checked against the keys and zones that the caller gave.
+  claim if succeeds {
+    result.current.keys() == keys and result.zones == items.map(zone)
+  }
+
   current = distinct_keys(items.map(key))
   zones = items.map(zone)
   order = updated_order(current, known_keys(saved), newcomers)
 
   var by_zone: [List<T>; 5] = [[], [], [], [], []]
   for index, item in items {
+    invariant every each: Zone {
+      identical(
+        by_zone[Int(each)],
+        if each.is_locked { items[..index].filter(other => zone(other) == each) } else { [] },
+      )
+    }
+
     if zones[index].is_locked { by_zone[Int(zones[index])].push(item) }
   }
 
-  for index in default_indexes(order, current) {
+  indexes = default_indexes(order, current)
+  spec plain = indexes.map(index => items[index])
+  prove is_permutation(plain, items) by {
+    permutation_map(indexes, range_list(0, items.size), index => items[index])
+    prove identical(range_list(0, items.size).map(index => items[index]), items)
+  }
+
+  for done, index in indexes {
+    invariant every each: Zone {
+      identical(
+        by_zone[Int(each)],
+        (if each.is_locked { items } else { plain[..done] }).filter(other => zone(other) == each),
+      )
+    }
+
     if not zones[index].is_locked { by_zone[Int(zones[index])].push(items[index]) }
   }
 
-  ZonedArrangement { order, by_zone, current, zones }
+  proof zones_partition(items, plain, zone)
+  arrangement = ZonedArrangement { order, by_zone, current, zones }
+  prove every item in items { arrangement.zone_of(key(item)) == zone(item) }
+  prove every item in plain { arrangement.zone_of(key(item)) == zone(item) } by {
+    permutation_has_same_items(plain, items)
+  }
+
+  prove plain.map(key) == indexes.map(index => keys[index])
+  prove plain.map(key) == arrangement.order.filter(each => keys.has(each))
+  prove every each: Zone {
+    items.filter(item => zone(item) == each).map(key)
+      == keys.filter(other => arrangement.zone_of(other) == each)
+  } by {
+    filter_by_key(
+      items,
+      key,
+      item => zone(item) == each,
+      other => arrangement.zone_of(other) == each,
+    )
+  }
+
+  prove every each: Zone {
+    plain.filter(item => zone(item) == each).map(key)
+      == arrangement.order.filter(other => arrangement.zone_of(other) == each)
+  } by {
+    filter_by_key(
+      plain,
+      key,
+      item => zone(item) == each,
+      other => arrangement.zone_of(other) == each,
+    )
+    filter_again(
+      arrangement.order,
+      other => keys.has(other),
+      other => arrangement.zone_of(other) == each,
+    )
+  }
+
+  arrangement
 }
 
 // Writes a view of the arrangement back, and returns the order to save. The view is the visible
@@ -115,4 +214,36 @@ fn ZonedArrangement.check_view(self, view: [K]) fails ZoneError {
     is_locked_pair = zones[index].is_locked and zones[index - 1] == zones[index]
     if is_locked_pair and defaults[index - 1] > defaults[index] { fail :locked_out_of_order(index) }
   }
+}
+
+proof fn zones_partition<T: Exact>(items: [T], plain: [T], zone: fn(T) -> Zone) {
+  require is_permutation(plain, items)
+  claim is_permutation(
+    items.filter(item => zone(item) == :locked_start)
+      + plain.filter(item => zone(item) == :pinned_start)
+      + plain.filter(item => zone(item) == :free)
+      + plain.filter(item => zone(item) == :pinned_end)
+      + items.filter(item => zone(item) == :locked_end),
+    items,
+  )
+}
+
+// The keys that a zone should show.
+pub spec fn ZonedArrangement.keys_in(self, zone: Zone) -> List<K> {
+  (if zone.is_locked { @current.keys() } else { @order }).filter(key => @zone_of(key) == zone)
+}
+
+internal proof fn filter_by_key<T: Exact, K: Exact>(
+  items: [T],
+  key: fn(T) -> K,
+  keep: fn(T) -> Bool,
+  keep_key: fn(K) -> Bool,
+) {
+  require every item in items { keep(item) == keep_key(key(item)) }
+  claim identical(items.filter(keep).map(key), items.map(key).filter(keep_key))
+}
+
+internal proof fn filter_again<K: Exact>(keys: [K], wide: fn(K) -> Bool, narrow: fn(K) -> Bool) {
+  require every key in keys { wide(key) or not narrow(key) }
+  claim identical(keys.filter(wide).filter(narrow), keys.filter(narrow))
 }

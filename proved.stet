@@ -2,7 +2,7 @@
 // its proofs, and users can't import it.
 import ./saved_order {
   Placement, Zone, arrange, arrange_in_zones, distinct_once, filter_again, filter_by_key,
-  reorder_view, without_repeats,
+  reorder_in_zones, reorder_view, without_repeats,
 }
 
 pub data Entry { id: Text, label: Text, zone: Zone }
@@ -205,13 +205,14 @@ pub fn with_compound_keys(
 ) {
   _ = arrange(fields, field => (field.source, field.column), saved, newcomers)
   _ = reorder_view(saved, view)
-  _ = arrange_in_zones(
+  zoned = arrange_in_zones(
     fields,
     field => (field.source, field.column),
     field => field.zone,
     saved,
     newcomers,
   )
+  _ = reorder_in_zones(zoned, view)
 }
 
 pub fn ignoring_case(items: [Entry], saved: [Text], newcomers: Placement) {

@@ -184,14 +184,71 @@ pub fn arrange_in_zones<T: Copy, K: Key + Copy>(
 // themselves, and no other key moves.
 pub fn reorder_in_zones<T, K: Key + Copy>(arrangement: ZonedArrangement<T, K>, view: [K]) -> List<K>
     fails ViewError | ZoneError {
+  spec before = arrangement.order
+  spec fits_order = view.all_distinct(key => key) and view.all(key => before.count_of(key) == 1)
+
+  claim never panics
+  claim terminates
+  claim succeeds == (fits_order and arrangement.allows(view))
+  claim if fails failure {
+    match failure {
+      ViewError(mistake) => is_first_mistake(mistake, before, view)
+      ZoneError(mistake) => fits_order and arrangement.is_first_zone_mistake(mistake, view)
+    }
+  }
+
+  // A visible key that isn't locked gives its place to one of its own zone, and no other key moves.
+  claim if succeeds { arrangement.has_traded(result, view, Zone.all.size) }
+
+  // Each of those zones shows the order that was chosen, and no key is lost or doubled.
+  claim if succeeds {
+    every zone: Zone {
+      visible = view.filter(key => arrangement.zone_of(key) == zone)
+      zone.is_locked or result.filter(key => visible.has(key)) == visible
+    }
+  }
+
+  claim if succeeds { is_permutation(result, before) }
+
   // This is only for its failures, which are reported first. Its result would mix the zones.
   _ = reorder_view(arrangement.order, view)
   arrangement.check_view(view)
 
   var order = copy arrangement.order
-  for zone in Zone.all {
+  for done, zone in Zone.all {
+    invariant is_permutation(order, before)
+    invariant arrangement.has_traded(order, view, done)
+    invariant every each: Zone {
+      visible = view.filter(key => arrangement.zone_of(key) == each)
+      each.is_locked or Int(each) >= done or order.filter(key => visible.has(key)) == visible
+    }
+
+    prove Int(zone) == done
     if not zone.is_locked {
-      order = reorder_view(order, view.filter(key => arrangement.zone_of(key) == zone))
+      spec earlier = order
+      in_zone = view.filter(key => arrangement.zone_of(key) == zone)
+      prove every key: K {
+        in_zone.has(key) == (view.has(key) and arrangement.zone_of(key) == zone)
+      }
+
+      prove in_zone.all_distinct(key => key)
+      prove every key in in_zone { order.count_of(key) == 1 } by {
+        permutation_count_of(order, before, key)
+      }
+
+      order = reorder_view(order, in_zone)
+      proof permutation_transitive(order, earlier, before)
+      prove every each: Zone {
+        visible = view.filter(key => arrangement.zone_of(key) == each)
+        each == zone
+          or order.filter(key => visible.has(key)) == earlier.filter(key => visible.has(key))
+      } by {
+        if each != zone {
+          visible = view.filter(key => arrangement.zone_of(key) == each)
+          prove every key in in_zone { not visible.has(key) }
+          others_keep_order(earlier, order, in_zone, visible)
+        }
+      }
     }
   }
 
@@ -200,19 +257,44 @@ pub fn reorder_in_zones<T, K: Key + Copy>(arrangement: ZonedArrangement<T, K>, v
 
 // Each kind of mistake has its own pass, since it's reported ahead of the next kind at any index.
 fn ZonedArrangement.check_view(self, view: [K]) fails ZoneError {
+  claim succeeds == @allows(view)
+  claim if fails mistake { @is_first_zone_mistake(mistake, view) }
+
   var defaults = List<Int>()
   for index, key in view {
+    invariant defaults.size == index
+    invariant every at in 0..index { @current.position(view[at]) == defaults[at] }
+
     defaults.push(@current.position(key) else fail :no_zone(index))
   }
 
   zones = defaults.map(index => @zones[index])
+  prove every at in 0..view.size { @zone_of(view[at]) == zones[at] }
   for index in 1..view.size {
+    invariant every at in 1..index { not @goes_back(view[at - 1], view[at]) }
+
     if Int(zones[index]) < Int(zones[index - 1]) { fail :zone_out_of_order(index) }
   }
 
   for index in 1..view.size {
+    invariant every at in 1..index { not @swaps_locked(view[at - 1], view[at]) }
+
     is_locked_pair = zones[index].is_locked and zones[index - 1] == zones[index]
     if is_locked_pair and defaults[index - 1] > defaults[index] { fail :locked_out_of_order(index) }
+  }
+}
+
+internal proof fn others_keep_order<K: Exact>(before: [K], after: [K], view: [K], others: [K]) {
+  require after.size == before.size, every key in view { not others.has(key) }
+  require every index, key in before {
+    if view.has(key) { view.has(after[index]) } else { after[index] == key }
+  }
+
+  claim after.filter(key => others.has(key)) == before.filter(key => others.has(key))
+
+  last = before.size - 1
+  if last >= 0 {
+    others_keep_order(before[..last], after[..last], view, others)
   }
 }
 
@@ -246,4 +328,66 @@ internal proof fn filter_by_key<T: Exact, K: Exact>(
 internal proof fn filter_again<K: Exact>(keys: [K], wide: fn(K) -> Bool, narrow: fn(K) -> Bool) {
   require every key in keys { wide(key) or not narrow(key) }
   claim identical(keys.filter(wide).filter(narrow), keys.filter(narrow))
+}
+
+// The second key's zone comes before the first's.
+pub spec fn ZonedArrangement.goes_back(self, first: K, second: K) -> Bool {
+  @zone_of(first) is some(left) and @zone_of(second) is some(right) and Int(right) < Int(left)
+}
+
+// The keys are in the same locked zone, and the first is later in the default order.
+pub spec fn ZonedArrangement.swaps_locked(self, first: K, second: K) -> Bool {
+  @zone_of(second) is some(zone)
+    and zone.is_locked
+    and @zone_of(first) == zone
+    and @current.position(first) is some(left)
+    and @current.position(second) is some(right)
+    and left > right
+}
+
+// The view has none of the three mistakes that ZoneError names.
+pub spec fn ZonedArrangement.allows(self, view: [K]) -> Bool {
+  (every key in view { @current.has(key) })
+    and (every at in 1..view.size { not @goes_back(view[at - 1], view[at]) })
+    and every at in 1..view.size { not @swaps_locked(view[at - 1], view[at]) }
+}
+
+// The mistake is real, and there's none of its kind at a lower index, or of a kind that's reported
+// ahead of it.
+pub spec fn ZonedArrangement.is_first_zone_mistake(self, mistake: ZoneError, view: [K]) -> Bool {
+  match mistake {
+    :no_zone(index) => {
+      0 <= index < view.size
+        and not @current.has(view[index])
+        and every key in view[..index] { @current.has(key) }
+    }
+    :zone_out_of_order(index) => {
+      (every key in view { @current.has(key) })
+        and 1 <= index < view.size
+        and @goes_back(view[index - 1], view[index])
+        and every at in 1..index { not @goes_back(view[at - 1], view[at]) }
+    }
+    :locked_out_of_order(index) => {
+      (every key in view { @current.has(key) })
+        and (every at in 1..view.size { not @goes_back(view[at - 1], view[at]) })
+        and 1 <= index < view.size
+        and @swaps_locked(view[index - 1], view[index])
+        and every at in 1..index { not @swaps_locked(view[at - 1], view[at]) }
+    }
+  }
+}
+
+// Among the first `zone_count` zones, each visible key that isn't locked has given its place to a
+// visible key of its own zone. Every other key is at the index that it had.
+pub spec fn ZonedArrangement.has_traded(self, after: [K], view: [K], zone_count: Int) -> Bool {
+  after.size == @order.size and every index, key in @order {
+    if view.has(key)
+        and @zone_of(key) is some(zone)
+        and not zone.is_locked
+        and Int(zone) < zone_count {
+      view.has(after[index]) and @zone_of(after[index]) == zone
+    } else {
+      after[index] == key
+    }
+  }
 }

@@ -1,8 +1,8 @@
 // Laws about several calls, and the types that the calls are proved for. This file is only here for
 // its proofs, and users can't import it.
 import ./saved_order {
-  Placement, Zone, arrange, arrange_in_zones, distinct_once, filter_again, filter_by_key,
-  reorder_in_zones, reorder_view, without_repeats,
+  Placement, Zone, ZonedArrangement, arrange, arrange_in_zones, distinct_once, filter_again,
+  filter_by_key, reorder_in_zones, reorder_view, without_repeats,
 }
 
 pub data Entry { id: Text, label: Text, zone: Zone }
@@ -190,6 +190,170 @@ pub proof fn apply_twice_in_zones(
   prove twice.order == once.order by { filter_all(twice.order, key => once.order.has(key)) }
   prove every key: Text { twice.zone_of(key) == once.zone_of(key) }
   prove every zone: Zone { twice.keys_in(zone) == once.keys_in(zone) }
+}
+
+// A view that's written back just as it was shown is accepted, and leaves the order as it was.
+pub proof fn write_back_as_shown(
+  items: [Entry],
+  saved: [Text],
+  view: [Text],
+  newcomers: Placement,
+) {
+  require items.all_distinct(id_of)
+
+  claim {
+    shown = arrange_in_zones(items, id_of, zone_of, saved, newcomers)
+    if view == shown.items().map(id_of).filter(key => view.has(key)) {
+      reorder_in_zones(shown, view) == shown.order
+    }
+  }
+
+  shown = arrange_in_zones(items, id_of, zone_of, saved, newcomers)
+  prove shown.items().map(id_of) == screen_keys(shown)
+  if view == screen_keys(shown).filter(key => view.has(key)) {
+    screen_is_allowed(shown, view)
+    prove every key in view { shown.order.count_of(key) == 1 } by {
+      distinct_once(shown.order, key)
+    }
+
+    order = reorder_in_zones(shown, view)
+    nothing_traded(shown, view, order)
+  }
+}
+
+// The keys on the screen, from first to last.
+spec fn screen_keys(shown: ZonedArrangement<Entry, Text>) -> List<Text> {
+  shown.keys_in(:locked_start)
+    + shown.keys_in(:pinned_start)
+    + shown.keys_in(:free)
+    + shown.keys_in(:pinned_end)
+    + shown.keys_in(:locked_end)
+}
+
+spec fn may_precede(shown: ZonedArrangement<Entry, Text>, first: Text, second: Text) -> Bool {
+  first != second and not shown.goes_back(first, second) and not shown.swaps_locked(first, second)
+}
+
+proof fn screen_is_allowed(shown: ZonedArrangement<Entry, Text>, view: [Text]) {
+  require shown.order.all_distinct(key => key)
+  require view == screen_keys(shown).filter(key => view.has(key))
+  claim shown.allows(view), view.all_distinct(key => key)
+
+  prove every zone: Zone {
+    every key in shown.keys_in(zone) { shown.zone_of(key) == zone }
+  }
+
+  prove every zone: Zone {
+    all_pairs(shown.keys_in(zone), (a, b) => may_precede(shown, a, b))
+  } by {
+    zone_is_in_order(shown, zone)
+  }
+
+  prove all_pairs(screen_keys(shown), (a, b) => may_precede(shown, a, b))
+
+  filter_pairs(screen_keys(shown), key => view.has(key), (a, b) => may_precede(shown, a, b))
+  prove every key in view { shown.zone_of(key) is not none }
+}
+
+proof fn zone_is_in_order(shown: ZonedArrangement<Entry, Text>, zone: Zone) {
+  require shown.order.all_distinct(key => key)
+  claim all_pairs(shown.keys_in(zone), (a, b) => may_precede(shown, a, b))
+
+  prove every key in shown.keys_in(zone) { shown.zone_of(key) == zone }
+
+  if zone.is_locked {
+    prove all_pairs(shown.default_keys(), (a, b) => a != b and not shown.swaps_locked(a, b))
+    filter_pairs(
+      shown.default_keys(),
+      key => shown.zone_of(key) == zone,
+      (a, b) => a != b and not shown.swaps_locked(a, b),
+    )
+  } else {
+    prove shown.keys_in(zone).all_distinct(key => key)
+  }
+}
+
+proof fn nothing_traded(shown: ZonedArrangement<Entry, Text>, view: [Text], order: [Text]) {
+  require view == screen_keys(shown).filter(key => view.has(key))
+  require shown.has_traded(order, view, Zone.all.size)
+  require every zone: Zone {
+    visible = view.filter(key => shown.zone_of(key) == zone)
+    zone.is_locked or order.filter(key => visible.has(key)) == visible
+  }
+
+  claim order == shown.order
+
+  prove every zone: Zone {
+    zone.is_locked or every index, key in shown.order {
+      if view.has(key) and shown.zone_of(key) == zone { order[index] == key }
+    }
+  } by {
+    if not zone.is_locked {
+      visible = view.filter(key => shown.zone_of(key) == zone)
+      prove every key: Text {
+        visible.has(key) == (view.has(key) and shown.zone_of(key) == zone)
+      }
+
+      screen_zone(shown, zone)
+      filters_commute(screen_keys(shown), key => view.has(key), key => shown.zone_of(key) == zone)
+      prove visible == shown.keys_in(zone).filter(key => view.has(key))
+      filter_both(
+        shown.order,
+        key => shown.zone_of(key) == zone,
+        key => view.has(key),
+        key => visible.has(key),
+      )
+      same_places(shown.order, order, visible)
+    }
+  }
+}
+
+proof fn screen_zone(shown: ZonedArrangement<Entry, Text>, zone: Zone) {
+  claim screen_keys(shown).filter(key => shown.zone_of(key) == zone) == shown.keys_in(zone)
+
+  prove every other: Zone {
+    shown.keys_in(other).filter(key => shown.zone_of(key) == zone)
+      == if other == zone { shown.keys_in(other) } else { [] }
+  } by {
+    if other == zone {
+      filter_all(shown.keys_in(other), key => shown.zone_of(key) == zone)
+    } else {
+      filter_none(shown.keys_in(other), key => shown.zone_of(key) == zone)
+    }
+  }
+}
+
+spec fn all_pairs(keys: [Text], related: fn(Text, Text) -> Bool) -> Bool {
+  every second in 0..keys.size {
+    every first in 0..second { related(keys[first], keys[second]) }
+  }
+}
+
+proof fn filter_pairs(keys: [Text], keep: fn(Text) -> Bool, related: fn(Text, Text) -> Bool) {
+  require all_pairs(keys, related)
+  claim all_pairs(keys.filter(keep), related)
+
+  last = keys.size - 1
+  if last >= 0 {
+    filter_pairs(keys[..last], keep, related)
+    prove every key in keys[..last].filter(keep) { related(key, keys[last]) }
+  }
+}
+
+proof fn filter_both<K: Exact>(keys: [K], a: fn(K) -> Bool, b: fn(K) -> Bool, both: fn(K) -> Bool) {
+  require every key in keys { both(key) == (a(key) and b(key)) }
+  claim identical(keys.filter(a).filter(b), keys.filter(both))
+}
+
+// If the visible keys have the same places and come in the same order, none has moved.
+proof fn same_places(before: [Text], after: [Text], visible: [Text]) {
+  require after.size == before.size,
+    every index, key in before { visible.has(key) == visible.has(after[index]) }
+  require after.filter(key => visible.has(key)) == before.filter(key => visible.has(key))
+  claim every index, key in before { not visible.has(key) or after[index] == key }
+
+  last = before.size - 1
+  if last >= 0 { same_places(before[..last], after[..last], visible) }
 }
 
 // Generic code is only proved for the types and key functions that it's given. These have the

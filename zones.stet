@@ -101,7 +101,7 @@ pub fn arrange_in_zones<T: Copy, K: Key + Copy>(
 
   // A drag will be checked against the keys and zones that the caller gave.
   claim if succeeds {
-    result.current.keys() == keys and result.zones == items.map(zone)
+    result.default_keys() == keys and result.zones == items.map(zone)
   }
 
   current = distinct_keys(items.map(key))
@@ -310,9 +310,12 @@ proof fn zones_partition<T: Exact>(items: [T], plain: [T], zone: fn(T) -> Zone) 
   )
 }
 
+// The current keys, in their default order.
+pub spec fn ZonedArrangement.default_keys(self) -> List<K> { @current.keys() }
+
 // The keys that a zone should show.
 pub spec fn ZonedArrangement.keys_in(self, zone: Zone) -> List<K> {
-  (if zone.is_locked { @current.keys() } else { @order }).filter(key => @zone_of(key) == zone)
+  (if zone.is_locked { @default_keys() } else { @order }).filter(key => @zone_of(key) == zone)
 }
 
 internal proof fn filter_by_key<T: Exact, K: Exact>(

@@ -5,7 +5,7 @@ pub module
 
 must not panic
 
-part newcomers, zones
+part newcomers, zones, proofs/zones
 
 // Where the newcomers go, which are the items that the saved order doesn't mention. With
 // :after_neighbor, each goes right after the item that's before it in the default order, or first

@@ -284,31 +284,7 @@ fn ZonedArrangement.check_view(self, view: [K]) fails ZoneError {
   }
 }
 
-internal proof fn others_keep_order<K: Exact>(before: [K], after: [K], view: [K], others: [K]) {
-  require after.size == before.size, every key in view { not others.has(key) }
-  require every index, key in before {
-    if view.has(key) { view.has(after[index]) } else { after[index] == key }
-  }
-
-  claim after.filter(key => others.has(key)) == before.filter(key => others.has(key))
-
-  last = before.size - 1
-  if last >= 0 {
-    others_keep_order(before[..last], after[..last], view, others)
-  }
-}
-
-proof fn zones_partition<T: Exact>(items: [T], plain: [T], zone: fn(T) -> Zone) {
-  require is_permutation(plain, items)
-  claim is_permutation(
-    items.filter(item => zone(item) == :locked_start)
-      + plain.filter(item => zone(item) == :pinned_start)
-      + plain.filter(item => zone(item) == :free)
-      + plain.filter(item => zone(item) == :pinned_end)
-      + items.filter(item => zone(item) == :locked_end),
-    items,
-  )
-}
+// The claims are written in terms of these definitions, which are never compiled.
 
 // The current keys, in their default order.
 pub spec fn ZonedArrangement.default_keys(self) -> List<K> { @current.keys() }
@@ -316,21 +292,6 @@ pub spec fn ZonedArrangement.default_keys(self) -> List<K> { @current.keys() }
 // The keys that a zone should show.
 pub spec fn ZonedArrangement.keys_in(self, zone: Zone) -> List<K> {
   (if zone.is_locked { @default_keys() } else { @order }).filter(key => @zone_of(key) == zone)
-}
-
-internal proof fn filter_by_key<T: Exact, K: Exact>(
-  items: [T],
-  key: fn(T) -> K,
-  keep: fn(T) -> Bool,
-  keep_key: fn(K) -> Bool,
-) {
-  require every item in items { keep(item) == keep_key(key(item)) }
-  claim identical(items.filter(keep).map(key), items.map(key).filter(keep_key))
-}
-
-internal proof fn filter_again<K: Exact>(keys: [K], wide: fn(K) -> Bool, narrow: fn(K) -> Bool) {
-  require every key in keys { wide(key) or not narrow(key) }
-  claim identical(keys.filter(wide).filter(narrow), keys.filter(narrow))
 }
 
 // The second key's zone comes before the first's.

@@ -1,5 +1,5 @@
 // Follows one person's menu through two updates of their app.
-import saved_order { arrange, reorder_view }
+import saved_order { Zone, arrange, arrange_in_zones, reorder_in_zones, reorder_view }
 
 data Entry { id: Text, label: Text }
 
@@ -8,6 +8,10 @@ fn show(heading: Str, menu: [Entry], saved: [Text]) -> List<Text> {
   arrangement = arrange(menu, entry => entry.id, saved)
   Console.print("{heading}: {arrangement.items.map(entry => entry.label).join(", ")}")
   arrangement.order
+}
+
+fn inbox_first(entry: Entry) -> Zone {
+  if entry.id == "inbox" { :locked_start } else { :free }
 }
 
 fn main() {
@@ -29,5 +33,12 @@ fn main() {
   saved = reorder_view(saved, ["inbox", "outbox"])
   saved = show("Inbox and Outbox are swapped in a search", updated, saved)
 
-  _ = show("Spam comes back", [inbox, drafts, sent, outbox, spam], saved)
+  everything = [inbox, drafts, sent, outbox, spam]
+  saved = show("Spam comes back", everything, saved)
+
+  // A small screen locks Inbox at the top. A drag there leaves Inbox's saved place alone.
+  small = arrange_in_zones(everything, entry => entry.id, inbox_first, saved)
+  Console.print("Inbox is locked first: {small.items().map(entry => entry.label).join(", ")}")
+  saved = reorder_in_zones(small, ["inbox", "drafts", "sent", "spam", "outbox"])
+  _ = show("Drafts is dragged up, and Inbox is unlocked", everything, saved)
 }

@@ -10,6 +10,8 @@ test "the menu keeps its order through the updates" {
     An update adds Outbox and removes Spam: Sent, Outbox, Inbox, Drafts
     Inbox and Outbox are swapped in a search: Sent, Inbox, Outbox, Drafts
     Spam comes back: Sent, Inbox, Spam, Outbox, Drafts
+    Inbox is locked first: Inbox, Sent, Spam, Outbox, Drafts
+    Drafts is dragged up, and Inbox is unlocked: Drafts, Inbox, Sent, Spam, Outbox
 
     """
 }

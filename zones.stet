@@ -104,6 +104,10 @@ pub fn arrange_in_zones<T: Copy, K: Key + Copy>(
     result.default_keys() == keys and result.zones == items.map(zone)
   }
 
+  claim if succeeds {
+    every item in items { result.zone_of(key(item)) == zone(item) }
+  }
+
   current = distinct_keys(items.map(key))
   zones = items.map(zone)
   order = updated_order(current, known_keys(saved), newcomers)
@@ -141,41 +145,11 @@ pub fn arrange_in_zones<T: Copy, K: Key + Copy>(
   proof zones_partition(items, plain, zone)
   arrangement = ZonedArrangement { order, by_zone, current, zones }
   prove every item in items { arrangement.zone_of(key(item)) == zone(item) }
-  prove every item in plain { arrangement.zone_of(key(item)) == zone(item) } by {
-    permutation_has_same_items(plain, items)
-  }
-
   prove plain.map(key) == indexes.map(index => keys[index])
-  prove plain.map(key) == arrangement.order.filter(each => keys.has(each))
-  prove every each: Zone {
-    items.filter(item => zone(item) == each).map(key)
-      == keys.filter(other => arrangement.zone_of(other) == each)
-  } by {
-    filter_by_key(
-      items,
-      key,
-      item => zone(item) == each,
-      other => arrangement.zone_of(other) == each,
-    )
-  }
 
-  prove every each: Zone {
-    plain.filter(item => zone(item) == each).map(key)
-      == arrangement.order.filter(other => arrangement.zone_of(other) == each)
-  } by {
-    filter_by_key(
-      plain,
-      key,
-      item => zone(item) == each,
-      other => arrangement.zone_of(other) == each,
-    )
-    filter_again(
-      arrangement.order,
-      other => keys.has(other),
-      other => arrangement.zone_of(other) == each,
-    )
-  }
-
+  // Only a current key has a zone, so an absent one is never shown.
+  prove every each in arrangement.order { keys.has(each) or arrangement.zone_of(each) is none }
+  proof keys_by_zone(items, plain, arrangement.order, key, zone, each => arrangement.zone_of(each))
   arrangement
 }
 
@@ -217,13 +191,16 @@ pub fn reorder_in_zones<T, K: Key + Copy>(arrangement: ZonedArrangement<T, K>, v
   var order = copy arrangement.order
   for done, zone in Zone.all {
     invariant is_permutation(order, before)
+
+    // Only the zones that are done have changed.
     invariant arrangement.has_traded(order, view, done)
+
+    // A later zone's turn doesn't undo the order that an earlier one was given.
     invariant every each: Zone {
       visible = view.filter(key => arrangement.zone_of(key) == each)
       each.is_locked or Int(each) >= done or order.filter(key => visible.has(key)) == visible
     }
 
-    prove Int(zone) == done
     if not zone.is_locked {
       spec earlier = order
       in_zone = view.filter(key => arrangement.zone_of(key) == zone)
@@ -231,13 +208,7 @@ pub fn reorder_in_zones<T, K: Key + Copy>(arrangement: ZonedArrangement<T, K>, v
         in_zone.has(key) == (view.has(key) and arrangement.zone_of(key) == zone)
       }
 
-      prove in_zone.all_distinct(key => key)
-      prove every key in in_zone { order.count_of(key) == 1 } by {
-        permutation_count_of(order, before, key)
-      }
-
       order = reorder_view(order, in_zone)
-      proof permutation_transitive(order, earlier, before)
       prove every each: Zone {
         visible = view.filter(key => arrangement.zone_of(key) == each)
         each == zone
@@ -245,7 +216,6 @@ pub fn reorder_in_zones<T, K: Key + Copy>(arrangement: ZonedArrangement<T, K>, v
       } by {
         if each != zone {
           visible = view.filter(key => arrangement.zone_of(key) == each)
-          prove every key in in_zone { not visible.has(key) }
           others_keep_order(earlier, order, in_zone, visible)
         }
       }
@@ -271,14 +241,10 @@ fn ZonedArrangement.check_view(self, view: [K]) fails ZoneError {
   zones = defaults.map(index => @zones[index])
   prove every at in 0..view.size { @zone_of(view[at]) == zones[at] }
   for index in 1..view.size {
-    invariant every at in 1..index { not @goes_back(view[at - 1], view[at]) }
-
     if Int(zones[index]) < Int(zones[index - 1]) { fail :zone_out_of_order(index) }
   }
 
   for index in 1..view.size {
-    invariant every at in 1..index { not @swaps_locked(view[at - 1], view[at]) }
-
     is_locked_pair = zones[index].is_locked and zones[index - 1] == zones[index]
     if is_locked_pair and defaults[index - 1] > defaults[index] { fail :locked_out_of_order(index) }
   }

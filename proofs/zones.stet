@@ -28,6 +28,38 @@ proof fn zones_partition<T: Exact>(items: [T], plain: [T], zone: fn(T) -> Zone) 
   )
 }
 
+// Picking a zone's items and taking their keys is the same as picking that zone's keys.
+proof fn keys_by_zone<T: Exact, K: Exact>(
+  items: [T],
+  plain: [T],
+  order: [K],
+  key: fn(T) -> K,
+  zone: fn(T) -> Zone,
+  zone_of: fn(K) -> Zone?,
+) {
+  spec keys = items.map(key)
+
+  require is_permutation(plain, items), plain.map(key) == order.filter(each => keys.has(each))
+  require every item in items { zone_of(key(item)) == zone(item) }
+  require every each in order { keys.has(each) or zone_of(each) is none }
+
+  claim every each: Zone {
+    items.filter(item => zone(item) == each).map(key)
+      == keys.filter(other => zone_of(other) == each)
+  } by {
+    filter_by_key(items, key, item => zone(item) == each, other => zone_of(other) == each)
+  }
+
+  claim every each: Zone {
+    plain.filter(item => zone(item) == each).map(key)
+      == order.filter(other => zone_of(other) == each)
+  } by {
+    permutation_has_same_items(plain, items)
+    filter_by_key(plain, key, item => zone(item) == each, other => zone_of(other) == each)
+    filter_again(order, other => keys.has(other), other => zone_of(other) == each)
+  }
+}
+
 internal proof fn filter_by_key<T: Exact, K: Exact>(
   items: [T],
   key: fn(T) -> K,

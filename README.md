@@ -1,5 +1,5 @@
 # saved_order
-Arranges today's items by an order that was saved earlier. People rearrange their menus and columns, and then an update adds some entries and removes others. This package keeps their order, puts newcomers beside their natural neighbors, and remembers the places of items that are absent for a while.
+Arranges today's items by an order that was saved earlier. People rearrange their menus and columns, and then an update adds some entries and removes others. This package keeps their order, puts newcomers beside their natural neighbors, and remembers the places of items that are absent for a while. Items can also be pinned or locked at either end.
 
 Add it to your project with `stet add PATH_TO_THIS_FOLDER local/saved_order`.
 
@@ -28,7 +28,7 @@ fn main() {
 }
 ```
 
-demo/main.stet is a longer example, which follows a menu through two updates.
+demo/main.stet is a longer example, which follows a menu through two updates and then locks an entry.
 
 ## A table with zones
 Zones keep some items at either end, whatever was saved. Here the checkbox is always first and the actions always last, and the user has frozen the name at the start.
@@ -113,27 +113,35 @@ It fails with the `ViewError` that `reorder_view` would give for the arrangement
 | `:locked_out_of_order(index)` | `view[index]` is locked, and the key just before it is in the same zone but later in the default order. |
 
 ## What's proved
-- Every current item appears exactly once, and nothing else does. The items are shown in the updated order.
+- Every current item appears exactly once, and nothing else does. Without zones, the items are shown in the updated order.
 - The updated order has each saved or current key once, and no others. The saved keys keep their saved order, whether or not their items are present.
 - Newcomers go where the `newcomers` table says.
-- Reordering a view leaves every hidden key at its index, puts the visible keys in the chosen order, and loses or doubles no key.
+- `reorder_view` leaves every hidden key at its index, puts the visible keys in the chosen order, and loses or doubles no key.
+- With zones, the order to save is exactly the one without them. The items are shown zone by zone, each in its own zone, in the order that the `Zone` table gives.
+- A drag with zones gives the visible keys of each pinned or free zone the chosen order, in the places that they had between them. Locked, hidden and absent keys keep their indexes, and no key is lost or doubled.
 - Each call fails only in the cases that are given above, and always does in those. It reports the case and the indexes that are given there.
-- Each call ends, and never panics, given enough memory, a key type that isn't recursive and a key function that ends and never panics. No index or sum is left to be checked at run time.
+- Each call ends, and never panics, given enough memory, a key type that isn't recursive and key and zone functions that end and never panic. No index or sum is left to be checked at run time.
 
-proved.stet has three laws about several calls:
+proved.stet has three laws about several calls without zones:
 - Applying the updated order again changes nothing.
 - After any number of updates, and of drags among current items, the saved items that were in no reordered view are still shown in their saved order, whichever items were absent. An absent item keeps its index through a drag, so it may come back between other neighbors.
 - After a drag among current items, arranging the same items by the result shows the view as it was left, and each hidden item at the position that it had.
 
-**Where the proofs stop.** The code is generic, but its claims are proved for particular types, and not for every type or key function. Those of each call are proved for Int, Text and `(Text, Int)` keys, and `arrange`'s also for a key function that folds ASCII case. The three laws are proved for records with a Text key.
+It has four more with zones:
+- Whatever order was saved, by a drag or otherwise, no item is shown before one of an earlier zone, and each locked zone is in its default order.
+- Applying the updated order again changes neither it nor the keys that each zone shows.
+- A view that's written back just as it was shown, with any items hidden, is accepted and leaves the order as it was.
+- After any drag that's accepted, arranging the same items with the same zones shows the view as it was left, and each hidden item at the position that it had.
+
+**Where the proofs stop.** The code is generic, but its claims are proved for particular types, and not for every type, key function or zone function. Those of each call are proved for Int, Text and `(Text, Int)` keys, and `arrange`'s also for a key function that folds ASCII case. The laws are proved for records with a Text key, and with a field that may hold any zone.
 
 Your build checks the package's indexes and sums again for your own types, but not the stack. A key of a recursive type, such as `type Trail = root | child(Trail, Int)`, is accepted, and one that's nested deeply enough makes the call panic as it's hashed or compared. To have every panic ruled out for your types and key function, write `must not panic` in the file that makes the calls. A release then refuses such a key, and you can use a list in its place.
 
 ## What's only tested
 - The failures' messages.
-- That the key function is called once for each item, and that `:after_neighbor` is the default.
+- That the key and zone functions are called once for each item, and that `:after_neighbor` is the default.
 - Keys that are records, variants, lists or borrowed text, and names that are folded by `unicode.name_key`.
 - That a million keys give the right answers, within 20 seconds a call. That catches quadratic work, and the speed is otherwise only measured.
 - That the examples above print what their comments say, that adding the package gives no warning of a panic, that a key with its own `equals` is refused, and that a caller's `must not panic` accepts a list key and refuses a recursive one. test/importer.sh tries those in a new project.
 
-The tests also compare both calls with a slow model, on every pair of lists of up to four keys, on generated lists and on generated histories of updates and drags. For `reorder_view` that includes which mistake is reported.
+The tests also compare all four calls with a slow model, on generated lists and on generated histories of updates, drags and changes of zone. That includes which of a view's mistakes is reported. Without zones they also try every pair of lists of up to four keys, and with zones every way to give zones to three items.

@@ -54,7 +54,6 @@ proof fn keys_by_zone<T: Exact, K: Exact>(
     plain.filter(item => zone(item) == each).map(key)
       == order.filter(other => zone_of(other) == each)
   } by {
-    permutation_has_same_items(plain, items)
     filter_by_key(plain, key, item => zone(item) == each, other => zone_of(other) == each)
     filter_again(order, other => keys.has(other), other => zone_of(other) == each)
   }

@@ -70,7 +70,7 @@ fn main() {
 ```
 
 ## The calls
-Each takes time in proportion to its input. For a million Int keys that's about a tenth of a second, or three tenths for a drag with zones. Storing the order is up to you.
+Each takes time in proportion to its input. For a million Int keys that's about a tenth of a second, or up to half a second for a drag with zones. Storing the order is up to you.
 
 A key can be of any copyable type that a Map accepts, such as a Text, a tuple or a record. A type with its own `equals` isn't one, so it doesn't compile. To ignore case, fold it in the key function, as in `column => unicode.name_key(column.id)`. That function is only applied to the items, so the keys in `saved` and `view` have to be folded already. If you start folding later, fold the stored order too, or its items count as new.
 

@@ -5,7 +5,7 @@ pub module
 
 must not panic
 
-part newcomers, zones, proofs/zones
+part newcomers, renames, zones, proofs/zones
 
 // Where the newcomers go, which are the items that the saved order doesn't mention. With
 // :after_neighbor, each goes right after the item that's before it in the default order, or first
@@ -50,14 +50,18 @@ ViewError is Shown {
 }
 
 // Arranges items, which come in their default order, by the saved keys. If a key was saved more
-// than once, its first place counts.
+// than once, its first place counts. Each rename is an old key and a new key. An item that isn't
+// saved under the new key takes the old key's place, unless a current item still has that key. Of
+// several renames for one place or one item, the first that applies wins.
 pub fn arrange<T: Copy, K: Key + Copy>(
   items: [T],
   key: fn(T) -> K,
   saved: [K],
   newcomers: Placement = :after_neighbor,
+  renames: [(K, K)] = [],
 ) -> Arrangement<T, K> fails DuplicateKey {
   spec keys = items.map(key)
+  spec known = after_renames(without_repeats(saved), keys, renames)
 
   claim never panics
   claim terminates
@@ -71,13 +75,11 @@ pub fn arrange<T: Copy, K: Key + Copy>(
   }
 
   // Known keys keep their saved order, even while they're absent, and newcomers go where asked.
-  claim if succeeds { is_update(result.order, keys, without_repeats(saved)) }
-  claim if succeeds {
-    is_placed(result.order, keys, without_repeats(saved), newcomers)
-  }
+  claim if succeeds { is_update(result.order, keys, known) }
+  claim if succeeds { is_placed(result.order, keys, known, newcomers) }
 
   current = distinct_keys(items.map(key))
-  order = updated_order(current, known_keys(saved), newcomers)
+  order = updated_order(current, renamed_keys(known_keys(saved), current, renames), newcomers)
   indexes = default_indexes(order, current)
   arranged = indexes.map(index => items[index])
   prove is_permutation(arranged, items) by {

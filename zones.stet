@@ -72,8 +72,10 @@ pub fn arrange_in_zones<T: Copy, K: Key + Copy>(
   zone: fn(T) -> Zone,
   saved: [K],
   newcomers: Placement = :after_neighbor,
+  renames: [(K, K)] = [],
 ) -> ZonedArrangement<T, K> fails DuplicateKey {
   spec keys = items.map(key)
+  spec known = after_renames(without_repeats(saved), keys, renames)
 
   claim never panics
   claim terminates
@@ -81,8 +83,11 @@ pub fn arrange_in_zones<T: Copy, K: Key + Copy>(
   claim if fails duplicate { is_first_duplicate(duplicate, keys) }
 
   // Zones never change the order to save.
-  claim if succeeds { result.order == arrange(items, key, saved, newcomers).order }
-  claim if succeeds { is_update(result.order, keys, without_repeats(saved)) }
+  claim if succeeds {
+    result.order == arrange(items, key, saved, newcomers, renames).order
+  }
+
+  claim if succeeds { is_update(result.order, keys, known) }
 
   // Every current item appears exactly once.
   claim if succeeds { is_permutation(result.items(), items) }
@@ -110,7 +115,7 @@ pub fn arrange_in_zones<T: Copy, K: Key + Copy>(
 
   current = distinct_keys(items.map(key))
   zones = items.map(zone)
-  order = updated_order(current, known_keys(saved), newcomers)
+  order = updated_order(current, renamed_keys(known_keys(saved), current, renames), newcomers)
 
   var by_zone: [List<T>; 5] = [[], [], [], [], []]
   for index, item in items {

@@ -1,5 +1,7 @@
 // Examples of updates that change an item's key.
-import saved_order { DuplicateKey, Placement, arrange }
+import saved_order {
+  DuplicateKey, Placement, ViewError, Zone, arrange, arrange_in_zones, reorder_in_zones,
+}
 
 fn words(text: Str) -> List<Text> { text.words().map(word => copy word) }
 
@@ -98,4 +100,27 @@ test "two items with the same new key are refused" {
     first: 0,
     second: 2,
   }
+}
+
+table zone_of(column: Str) -> Zone {
+  "pick"            => :locked_start
+  "title" or "date" => :pinned_start
+  "actions"         => :locked_end
+  else              => :free
+}
+
+test "locked and pinned items are renamed too, and a drag only knows their new keys" {
+  arrangement = arrange_in_zones(
+    words("pick title date size actions"),
+    word => word,
+    word => zone_of(word),
+    words("size date check name actions"),
+    renames: renames_of("check>pick name>title"),
+  )
+  expect Zone.all.map(zone => arrangement.items_in(zone).join(" ")).join("/")
+    == "pick/date title/size//actions"
+  expect arrangement.order == words("size date pick title actions")
+  expect reorder_in_zones(arrangement, words("pick title date size actions"))
+    == words("size title pick date actions")
+  expect reorder_in_zones(arrangement, words("name")) fails ViewError.not_in_order(0)
 }

@@ -21,6 +21,11 @@ fn expect_same_as_ids<K: Key + Copy>(
   expect by_key.order == by_id.order.map(key_of)
   expect reorder_view(by_key.order, view.map(key_of)) == reorder_view(by_id.order, view).map(key_of)
 
+  renames = saved.map(id => (id, Id(11 - id)))
+  key_renames = renames.map(((old_id, new_id)) => (key_of(old_id), key_of(new_id)))
+  expect arrange(current, key_of, saved.map(key_of), newcomers, key_renames).order
+    == arrange(current, id => id, saved, newcomers, renames).order.map(key_of)
+
   zoned_by_id = arrange_in_zones(current, id => id, zone_of, saved, newcomers)
   zoned_by_key = arrange_in_zones(current, key_of, zone_of, saved.map(key_of), newcomers)
   expect zoned_by_key.items() == zoned_by_id.items()
@@ -89,6 +94,13 @@ test "with zones too, items and keys may be borrowed text" {
     == "name,owner,size,check"
 }
 
+test "the keys in renames may be borrowed text" {
+  saved = "size,name".split(',').list()
+  items = "title size".words().list()
+  arrangement = arrange(items, word => word, saved, renames: [(saved[1], items[0])])
+  expect arrangement.order.join(",") == "size,title"
+}
+
 // A type with its own `equals` can't be a key, which test/importer.sh checks. So to ignore case,
 // the key function has to fold it.
 fn folded(name: Text) -> Text { unicode.name_key(name) }
@@ -123,4 +135,12 @@ test "an order that was saved before keys were folded still applies once it's fo
   saved: List<Text> = ["Size", "Name", "SIZE"]
   expect arrange(names, folded, saved).items == names
   expect arrange(names, folded, saved.map(folded)).items == names.reversed()
+}
+
+test "the keys in renames are compared as they are, without the key function" {
+  names: List<Text> = ["Title", "Size"]
+  saved: List<Text> = ["size", "name"]
+  unfolded = arrange(names, folded, saved, renames: [("Name", "title"), ("name", "Title")])
+  expect unfolded.order.join(" ") == "title size name"
+  expect arrange(names, folded, saved, renames: [("name", "title")]).items == names.reversed()
 }

@@ -338,3 +338,74 @@ test "a history of updates, new zones and drags agrees with the model" (steps: L
     }
   }
 }
+
+// Hands out the saved places, one rename at a time.
+fn model_renamed(current: [Id], saved: [Id], renames: [(Id, Id)]) -> List<Id> {
+  // A current item that's saved has its own place before any rename asks.
+  var given = saved.filter(key => current.has(key)).map(key => (key, key))
+  for (old_key, new_key) in renames {
+    is_taken = given.any(((place, item)) => place == old_key or item == new_key)
+    if saved.has(old_key) and current.has(new_key) and not is_taken {
+      given.push((old_key, new_key))
+    }
+  }
+
+  saved.map(key => if given.first_where(pair => pair.0 == key) is some(pair) {
+    pair.1
+  } else {
+    key
+  })
+}
+
+fn expect_model_renames(
+  current: [Id],
+  zones: Zones,
+  saved: [Id],
+  newcomers: Placement,
+  renames: [(Id, Id)],
+) {
+  order = model_order(current, model_renamed(current, saved, renames), newcomers)
+  plain = arrange(current, key => key, saved, newcomers, renames)
+  expect plain.order == order
+  expect plain.items == order.filter(key => current.has(key))
+
+  zoned = arrange_in_zones(current, key => key, key => zones[key], saved, newcomers, renames)
+  expect zoned.order == order
+  expect zoned.items() == model_screen(current, zones, order)
+
+  // No rename moves an item that's saved, or changes an order that's up to date.
+  expect plain.items.filter(key => saved.has(key))
+    == without_repeats(saved).filter(key => current.has(key))
+  expect arrange(current, key => key, order, newcomers, renames) == plain
+}
+
+test "renames agree with the model" (
+  keys: List<Id>,
+  zones: Zones,
+  saved: List<Id>,
+  newcomers: Placement,
+  renames: List<(Id, Id)>,
+) {
+  current = without_repeats(keys)
+  expect_model_renames(current, zones, saved, newcomers, renames)
+
+  // More renames apply when few keys are both current and saved.
+  expect_model_renames(
+    current.filter(key => key >= 5),
+    zones,
+    saved.filter(key => key < 7),
+    newcomers,
+    renames,
+  )
+}
+
+test "every pair of renames among five keys agrees with the model" {
+  newcomers = each(Placement.all)
+  orders = all_lists(5, 3)
+  for keys in all_lists(5, 4).filter(list => list.size == 4) {
+    renames = [(keys[0], keys[1]), (keys[2], keys[3])]
+    for saved in orders {
+      expect_model_renames([0, 1, 2], [:free; 12], saved, newcomers, renames)
+    }
+  }
+}

@@ -46,6 +46,7 @@ fn main() {
   check("half in view", () => reorder_view(items, even_backward) == swapped)
 
   check_zones(items)
+  check_renames(items)
 }
 
 // Every fifth key is in the same zone.
@@ -83,4 +84,34 @@ fn check_zones(items: [Int]) {
 
   all_locked = arrange_in_zones(items, key => key, _ => :locked_end, backward)
   check("all locked in view", () => reorder_in_zones(all_locked, items) == backward)
+}
+
+fn check_renames(items: [Int]) {
+  backward = items.reversed()
+  saved = backward.map(key => key + size)
+  renames = items.map(key => (key + size, key))
+  check("all renamed", () => arrange(items, key => key, saved, :last, renames).order == backward)
+  check(
+    "all renamed already",
+    () => arrange(items, key => key, backward, :last, renames).order == backward,
+  )
+
+  flipped = screen(items, backward)
+  check("all renamed in zones", () => {
+    arrange_in_zones(items, key => key, zone_of, saved, :last, renames).items() == flipped
+  })
+
+  // The first rename gives the last saved place to the item 0, and all the others come too late.
+  first_wins = copy saved[..size - 1] + items
+  splits = items.map(key => (size, key))
+  check(
+    "all from one key",
+    () => arrange(items, key => key, saved, :last, splits).order == first_wins,
+  )
+
+  merges = items.map(key => (key + size, 0))
+  check(
+    "all to one key",
+    () => arrange(items, key => key, saved, :last, merges).order == first_wins,
+  )
 }

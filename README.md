@@ -1,5 +1,5 @@
 # saved_order
-Arranges today's items by an order that was saved earlier. People rearrange their menus and columns, and then an update adds some entries and removes others. This package keeps their order, puts newcomers beside their natural neighbors, and remembers the places of items that are absent for a while. Items can also be pinned or locked at either end.
+Arranges today's items by an order that was saved earlier. People rearrange their menus and columns, and then an update adds some entries and removes others. This package keeps their order, puts newcomers beside their natural neighbors, and remembers the places of items that are absent for a while. Items can also be pinned or locked at either end, and keep their places when their keys are renamed.
 
 Add it to your project with `stet add PATH_TO_THIS_FOLDER local/saved_order`.
 
@@ -69,12 +69,31 @@ fn main() {
 }
 ```
 
+## A renamed key
+When an update changes an item's key, list the old key and the new one, and the item keeps its place. Pass the same list on every call, since you can't tell how old a saved order is.
+
+```stet
+import local/saved_order { arrange }
+
+// Each is an old key and then today's. Add new ones at the front.
+const renames: List<(Text, Text)> = [("name", "title")]
+
+fn main() {
+  columns: List<Text> = ["title", "date", "size"]
+  saved: List<Text> = ["size", "name", "date"]
+
+  arrangement = arrange(columns, id => id, saved, renames: renames)
+  Console.print(arrangement.items.join(" "))  // size title date
+  Console.print(arrangement.order.join(" "))  // size title date
+}
+```
+
 ## The calls
-Each takes time in proportion to its input. For a million Int keys that's about a tenth of a second, or up to half a second for a drag with zones. Storing the order is up to you.
+Each takes time in proportion to its input. For a million Int keys that's about a tenth of a second, or up to half a second for a million renames or a drag with zones. Storing the order is up to you.
 
-A key can be of any copyable type that a Map accepts, such as a Text, a tuple or a record. A type with its own `equals` isn't one, so it doesn't compile. To ignore case, fold it in the key function, as in `column => unicode.name_key(column.id)`. That function is only applied to the items, so the keys in `saved` and `view` have to be folded already. If you start folding later, fold the stored order too, or its items count as new.
+A key can be of any copyable type that a Map accepts, such as a Text, a tuple or a record. A type with its own `equals` isn't one, so it doesn't compile. To ignore case, fold it in the key function, as in `column => unicode.name_key(column.id)`. That function is only applied to the items, so the keys in `saved`, `renames` and `view` have to be folded already. If you start folding later, fold the stored order too, or its items count as new.
 
-**`arrange(items, key, saved, newcomers = :after_neighbor)`** returns `items`, which are copies of yours in the order to show, and `order`, which is the list of keys to save. It fails with `DuplicateKey` if two items have the same key. Its `second` is the lowest index whose key is also earlier, and `first` is that earlier index. If `saved` repeats a key, its first place counts.
+**`arrange(items, key, saved, newcomers = :after_neighbor, renames = [])`** returns `items`, which are copies of yours in the order to show, and `order`, which is the list of keys to save. It fails with `DuplicateKey` if two items have the same key. Its `second` is the lowest index whose key is also earlier, and `first` is that earlier index. If `saved` repeats a key, its first place counts.
 
 | `newcomers` | Where the items go that `saved` doesn't mention |
 |-|-|
@@ -84,6 +103,11 @@ A key can be of any copyable type that a Map accepts, such as a Text, a tuple or
 
 The keys of absent items stay in `order` for good. To forget one, filter it out before you save.
 
+Each of `renames` is `(old_key, new_key)`. If the old key is saved and the new key is a current item's, the new key takes the old one's place in `order`, and that item isn't a newcomer. Any other rename does nothing, so while a renamed item is absent, its old key keeps the place.
+- A rename never moves an item that's saved under its own key. So it also does nothing if its new key is saved already, or if its old key is still a current item's. Don't swap keys, or give an old key to another item.
+- Renames don't chain. For a key that changed twice, pair each old key with today's.
+- They're taken in the list's order, and one is skipped if an earlier one has given away its place or placed its item. List the newest first, since an order can hold several of an item's old keys.
+
 **`reorder_view(order, view)`** returns the order to save after a drag. `view` is the visible keys in their new order, and they trade places among themselves. Pass the `order` that `arrange` returned, since the one that you loaded has no places for the newcomers. It fails with a `ViewError` unless each visible key is in both lists exactly once. If there are several mistakes, it reports the first of these that applies, at the lowest index where it does.
 
 | `ViewError` | The mistake |
@@ -92,7 +116,7 @@ The keys of absent items stay in `order` for good. To forget one, filter it out 
 | `:repeated_in_order(index)` | `order[index]` is visible, and is also earlier in the order. |
 | `:not_in_order(index)` | `view[index]` isn't in the order. |
 
-**`arrange_in_zones(items, key, zone, saved, newcomers = :after_neighbor)`** also asks `zone` for each item's `Zone`. In its result, `items()` is all the items to show, zone by zone, and `items_in(zone)` is those of one zone. Its `order` and its failure are exactly `arrange`'s. Zones aren't saved and may differ on every call, so an item that's unpinned goes back to its saved place.
+**`arrange_in_zones(items, key, zone, saved, newcomers = :after_neighbor, renames = [])`** also asks `zone` for each item's `Zone`. In its result, `items()` is all the items to show, zone by zone, and `items_in(zone)` is those of one zone. Its `order` and its failure are exactly `arrange`'s. Zones aren't saved and may differ on every call, so an item that's unpinned goes back to its saved place.
 
 | `Zone`, from first to last | Its items follow |
 |-|-|

@@ -20,7 +20,7 @@ stet add "$package" local/saved_order > ../added 2>&1 || fail "$(cat ../added)"
 if grep -i -E 'unproved|not proved|panic' ../added; then fail "adding the package gave a warning"; fi
 
 # The comment after each print in an example is the line that it should print.
-for example in 1 2; do
+for example in 1 2 3; do
   awk -v wanted="$example" '
     /^```/ { is_inside = ($0 == "```stet" && ++seen == wanted); next }
     is_inside

@@ -1,11 +1,12 @@
 // Laws about several calls, and the types that the calls are proved for. This file is only here for
 // its proofs, and users can't import it.
 import ./saved_order {
-  Placement, Zone, ZonedArrangement, arrange, arrange_in_zones, distinct_once, filter_again,
-  filter_by_key, others_keep_order, reorder_in_zones, reorder_view, without_repeats,
+  Placement, Zone, ZonedArrangement, after_renames, arrange, arrange_in_zones, distinct_once,
+  filter_again, filter_by_key, is_update, others_keep_order, reorder_in_zones, reorder_view,
+  without_repeats,
 }
 
-part proofs/zone_laws
+part proofs/rename_laws, proofs/zone_laws
 
 pub data Entry { id: Text, label: Text, zone: Zone }
 
@@ -14,31 +15,46 @@ fn id_of(entry: Entry) -> Text { entry.id }
 fn zone_of(entry: Entry) -> Zone { entry.zone }
 
 // Applying the updated order again changes nothing, wherever newcomers would go the second time.
-pub proof fn apply_twice(items: [Entry], saved: [Text], first: Placement, second: Placement) {
+pub proof fn apply_twice(
+  items: [Entry],
+  saved: [Text],
+  first: Placement,
+  second: Placement,
+  renames: [(Text, Text)],
+) {
   require items.all_distinct(id_of)
 
   claim {
-    once = arrange(items, id_of, saved, first)
-    arrange(items, id_of, once.order, second) == once
+    once = arrange(items, id_of, saved, first, renames)
+    arrange(items, id_of, once.order, second, renames) == once
   }
 
-  once = arrange(items, id_of, saved, first)
-  twice = arrange(items, id_of, once.order, second)
+  once = arrange(items, id_of, saved, first, renames)
+  twice = arrange(items, id_of, once.order, second, renames)
   prove twice.order == once.order by { filter_all(twice.order, key => once.order.has(key)) }
 }
 
 // The items are arranged, and then a view of them is reordered. With no drag, the view is empty.
-pub data Visit { items: List<Entry>, newcomers: Placement, view: List<Text> }
+pub data Visit {
+  items: List<Entry>,
+  newcomers: Placement,
+  renames: List<(Text, Text)>,
+  view: List<Text>,
+}
 
 // However many updates and drags there were in between, and whichever items were away in them, the
-// saved items that were in no reordered view are shown in their saved order.
+// saved items that were in no reordered view and weren't renamed are shown in their saved order.
 pub fn come_back(
   between: [Visit],
   later: [Entry],
   saved: [Text],
   newcomers: Placement,
+  renames: [(Text, Text)],
 ) -> List<Text> {
-  spec untouched = saved.filter(key => between.all(visit => not visit.view.has(key)))
+  spec untouched = saved.filter(key => {
+    not is_old_key(key, renames)
+      and between.all(visit => not visit.view.has(key) and not is_old_key(key, visit.renames))
+  })
 
   proved require every visit in between { is_view_of(visit.view, visit.items) }
 
@@ -58,8 +74,8 @@ pub fn come_back(
     invariant without_repeats(order).filter(key => untouched.has(key))
       == without_repeats(saved).filter(key => untouched.has(key))
 
-    arranged = arrange(visit.items, id_of, order, visit.newcomers).order
-    proof filter_again(arranged, key => without_repeats(order).has(key), key => untouched.has(key))
+    arranged = arrange(visit.items, id_of, order, visit.newcomers, visit.renames).order
+    proof update_keeps(arranged, visit.items.map(id_of), order, visit.renames, untouched)
     prove every key in arranged { arranged.count_of(key) == 1 } by { distinct_once(arranged, key) }
     prove is_view_of(visit.view, visit.items)
     prove every key in visit.view { arranged.has(key) }
@@ -72,10 +88,14 @@ pub fn come_back(
     order = dragged
   }
 
-  last = arrange(later, id_of, order, newcomers)
-  proof filter_again(last.order, key => without_repeats(order).has(key), key => untouched.has(key))
+  last = arrange(later, id_of, order, newcomers, renames)
+  proof update_keeps(last.order, later.map(id_of), order, renames, untouched)
   proof filters_commute(last.order, key => later.map(id_of).has(key), key => untouched.has(key))
   last.items.map(id_of)
+}
+
+spec fn is_old_key(key: Text, renames: [(Text, Text)]) -> Bool {
+  any rename in renames { rename.0 == key }
 }
 
 spec fn is_view_of(view: [Text], items: [Entry]) -> Bool {
@@ -90,25 +110,26 @@ pub proof fn drag(
   view: [Text],
   first: Placement,
   second: Placement,
+  renames: [(Text, Text)],
 ) {
   require items.all_distinct(id_of)
   require view.all_distinct(key => key), every key in view { items.map(id_of).has(key) }
 
   claim {
-    before = arrange(items, id_of, saved, first)
-    after = arrange(items, id_of, reorder_view(before.order, view), second)
+    before = arrange(items, id_of, saved, first, renames)
+    after = arrange(items, id_of, reorder_view(before.order, view), second, renames)
     after.items.map(id_of).filter(key => view.has(key)) == view
       and hidden_unmoved(before.items.map(id_of), after.items.map(id_of), view)
   }
 
   keys = items.map(id_of)
-  before = arrange(items, id_of, saved, first).order
+  before = arrange(items, id_of, saved, first, renames).order
   prove every key in before { before.count_of(key) == 1 } by { distinct_once(before, key) }
   order = reorder_view(before, view)
   permutation_distinct(order, before, key => key)
   permutation_has_same_items(order, before)
   prove without_repeats(order) == order
-  after = arrange(items, id_of, order, second)
+  after = arrange(items, id_of, order, second, renames)
   prove after.order == order by { filter_all(after.order, key => order.has(key)) }
   filter_again(order, key => keys.has(key), key => view.has(key))
   unmoved_in_filter(before, order, view, key => keys.has(key))
@@ -120,18 +141,23 @@ spec fn hidden_unmoved(before: [Text], after: [Text], view: [Text]) -> Bool {
 
 // Whatever was saved, and so after any drag, the screen never goes back to an earlier zone, and
 // each locked zone is in its default order.
-pub proof fn zones_hold(items: [Entry], saved: [Text], newcomers: Placement) {
+pub proof fn zones_hold(
+  items: [Entry],
+  saved: [Text],
+  newcomers: Placement,
+  renames: [(Text, Text)],
+) {
   require items.all_distinct(id_of)
 
   claim {
-    screen = arrange_in_zones(items, id_of, zone_of, saved, newcomers).items()
+    screen = arrange_in_zones(items, id_of, zone_of, saved, newcomers, renames).items()
     (every index in 1..screen.size { Int(screen[index - 1].zone) <= Int(screen[index].zone) })
       and every zone: Zone {
         if zone is :locked_start | :locked_end { ids_in(screen, zone) == ids_in(items, zone) }
       }
   }
 
-  arrangement = arrange_in_zones(items, id_of, zone_of, saved, newcomers)
+  arrangement = arrange_in_zones(items, id_of, zone_of, saved, newcomers, renames)
   screen = arrangement.items()
   prove every zone: Zone {
     every entry in arrangement.items_in(zone) { entry.zone == zone }
@@ -176,19 +202,20 @@ pub proof fn apply_twice_in_zones(
   saved: [Text],
   first: Placement,
   second: Placement,
+  renames: [(Text, Text)],
 ) {
   require items.all_distinct(id_of)
 
   claim {
-    once = arrange_in_zones(items, id_of, zone_of, saved, first)
-    twice = arrange_in_zones(items, id_of, zone_of, once.order, second)
+    once = arrange_in_zones(items, id_of, zone_of, saved, first, renames)
+    twice = arrange_in_zones(items, id_of, zone_of, once.order, second, renames)
     twice.order == once.order and every zone: Zone {
       twice.items_in(zone).map(id_of) == once.items_in(zone).map(id_of)
     }
   }
 
-  once = arrange_in_zones(items, id_of, zone_of, saved, first)
-  twice = arrange_in_zones(items, id_of, zone_of, once.order, second)
+  once = arrange_in_zones(items, id_of, zone_of, saved, first, renames)
+  twice = arrange_in_zones(items, id_of, zone_of, once.order, second, renames)
   prove twice.order == once.order by { filter_all(twice.order, key => once.order.has(key)) }
   prove every key: Text { twice.zone_of(key) == once.zone_of(key) }
   prove every zone: Zone { twice.keys_in(zone) == once.keys_in(zone) }
@@ -200,17 +227,18 @@ pub proof fn write_back_as_shown(
   saved: [Text],
   view: [Text],
   newcomers: Placement,
+  renames: [(Text, Text)],
 ) {
   require items.all_distinct(id_of)
 
   claim {
-    shown = arrange_in_zones(items, id_of, zone_of, saved, newcomers)
+    shown = arrange_in_zones(items, id_of, zone_of, saved, newcomers, renames)
     if view == shown.items().map(id_of).filter(key => view.has(key)) {
       reorder_in_zones(shown, view) == shown.order
     }
   }
 
-  shown = arrange_in_zones(items, id_of, zone_of, saved, newcomers)
+  shown = arrange_in_zones(items, id_of, zone_of, saved, newcomers, renames)
   prove shown.items().map(id_of) == screen_keys(shown)
   if view == screen_keys(shown).filter(key => view.has(key)) {
     screen_is_allowed(shown, view)
@@ -231,24 +259,25 @@ pub proof fn drag_in_zones(
   view: [Text],
   first: Placement,
   second: Placement,
+  renames: [(Text, Text)],
 ) {
   require items.all_distinct(id_of)
 
   claim {
-    before = arrange_in_zones(items, id_of, zone_of, saved, first)
+    before = arrange_in_zones(items, id_of, zone_of, saved, first, renames)
     if reorder_in_zones(before, view) returns order {
-      after = arrange_in_zones(items, id_of, zone_of, order, second)
+      after = arrange_in_zones(items, id_of, zone_of, order, second, renames)
       after.items().map(id_of).filter(key => view.has(key)) == view
         and hidden_unmoved(before.items().map(id_of), after.items().map(id_of), view)
     }
   }
 
-  before = arrange_in_zones(items, id_of, zone_of, saved, first)
+  before = arrange_in_zones(items, id_of, zone_of, saved, first, renames)
   if reorder_in_zones(before, view) returns order {
     permutation_distinct(order, before.order, key => key)
     permutation_has_same_items(order, before.order)
     prove without_repeats(order) == order
-    after = arrange_in_zones(items, id_of, zone_of, order, second)
+    after = arrange_in_zones(items, id_of, zone_of, order, second, renames)
     prove after.order == order by { filter_all(after.order, key => order.has(key)) }
     prove every key: Text { after.zone_of(key) == before.zone_of(key) }
     prove before.items().map(id_of) == screen_keys(before)
@@ -270,8 +299,9 @@ pub fn with_compound_keys(
   saved: [(Text, Int)],
   view: [(Text, Int)],
   newcomers: Placement,
+  renames: [((Text, Int), (Text, Int))],
 ) {
-  _ = arrange(fields, field => (field.source, field.column), saved, newcomers)
+  _ = arrange(fields, field => (field.source, field.column), saved, newcomers, renames)
   _ = reorder_view(saved, view)
   zoned = arrange_in_zones(
     fields,
@@ -279,12 +309,13 @@ pub fn with_compound_keys(
     field => field.zone,
     saved,
     newcomers,
+    renames,
   )
   _ = reorder_in_zones(zoned, view)
 }
 
-pub fn ignoring_case(items: [Entry], saved: [Text], newcomers: Placement) {
-  _ = arrange(items, entry => entry.id.lower_ascii(), saved, newcomers)
+pub fn ignoring_case(items: [Entry], saved: [Text], newcomers: Placement, renames: [(Text, Text)]) {
+  _ = arrange(items, entry => entry.id.lower_ascii(), saved, newcomers, renames)
 }
 
 proof fn unmoved_in_filter(before: [Text], after: [Text], view: [Text], keep: fn(Text) -> Bool) {

@@ -9,7 +9,10 @@ fn renamed_keys<K: Key + Copy>(take known: Set<K>, current: Set<K>, renames: [(K
   if renames.is_empty() { return known }
 
   var keys = known.keys(), placed = Set<K>()
-  for (old_key, new_key) in renames {
+  for done, (old_key, new_key) in renames {
+    invariant keys == after_renames(known.keys(), current.keys(), renames[..done])
+    invariant every key: K { placed.has(key) == (keys.has(key) and not known.has(key)) }
+
     place = known.position(old_key) else continue
     if not current.has(new_key) { continue }
 
@@ -25,6 +28,18 @@ fn renamed_keys<K: Key + Copy>(take known: Set<K>, current: Set<K>, renames: [(K
 
 // The known keys once each rename has had its turn. This is for claims, and is never compiled.
 pub spec fn after_renames<K: Exact>(known: [K], current: [K], renames: [(K, K)]) -> List<K> {
+  claim if known.all_distinct(key => key) { result.all_distinct(key => key) }
+  claim if current.all(key => known.has(key)) { identical(result, known) }
+
+  // A place only passes from an absent key to an item that had none, and only if that was listed.
+  claim result.size == known.size and every place, key in known {
+    result[place] == key
+      or (renames.has((key, result[place]))
+        and not current.has(key)
+        and current.has(result[place])
+        and not known.has(result[place]))
+  }
+
   (old_key, new_key) = renames.last() else return known
   earlier = after_renames(known, current, renames[..renames.size - 1])
   is_wanted = known.has(old_key) and current.has(new_key)

@@ -289,6 +289,118 @@ pub proof fn drag_in_zones(
   }
 }
 
+// Whatever the renames, the items that are saved under their own keys follow the saved order.
+pub proof fn saved_items_stay(
+  items: [Entry],
+  saved: [Text],
+  newcomers: Placement,
+  renames: [(Text, Text)],
+) {
+  spec keys = items.map(id_of)
+
+  require items.all_distinct(id_of)
+
+  claim arrange(items, id_of, saved, newcomers, renames).items
+      .map(id_of)
+      .filter(key => saved.has(key))
+    == without_repeats(saved).filter(key => keys.has(key))
+
+  order = arrange(items, id_of, saved, newcomers, renames).order
+  kept = saved.filter(key => keys.has(key))
+  prove every key: Text { kept.has(key) == (saved.has(key) and keys.has(key)) }
+  update_keeps(order, keys, saved, renames, kept)
+  filter_both(order, key => keys.has(key), key => saved.has(key), key => kept.has(key))
+  filter_same(without_repeats(saved), key => kept.has(key), key => keys.has(key))
+}
+
+// When an update only gives some items brand-new keys, and adds those renames to the front of its
+// list, every item is shown where it was before.
+pub proof fn only_renamed(
+  items: [Entry],
+  updated: [Entry],
+  saved: [Text],
+  first: Placement,
+  second: Placement,
+  older: [(Text, Text)],
+  added: [(Text, Text)],
+  renames: [(Text, Text)],
+) {
+  require items.all_distinct(id_of), updated.all_distinct(id_of), renames == added + older
+  require updated.map(id_of) == new_ids(items.map(id_of), added)
+
+  claim {
+    before = arrange(items, id_of, saved, first, older)
+    after = arrange(updated, id_of, before.order, second, renames)
+    if are_brand_new(added, items.map(id_of), before.order) {
+      after.items.map(id_of) == new_ids(before.items.map(id_of), added)
+    }
+  }
+
+  keys = items.map(id_of)
+  current = updated.map(id_of)
+  before = arrange(items, id_of, saved, first, older)
+  after = arrange(updated, id_of, before.order, second, renames)
+  if are_brand_new(added, keys, before.order) {
+    prove without_repeats(before.order) == before.order
+    order_is_renamed(before.order, after.order, keys, added, older)
+    new_ids_differ(keys, before.order, added)
+    filter_new_ids(before.order, after.order, added, key => keys.has(key), key => current.has(key))
+  }
+}
+
+// The same holds with zones.
+pub proof fn only_renamed_in_zones(
+  items: [Entry],
+  updated: [Entry],
+  saved: [Text],
+  first: Placement,
+  second: Placement,
+  older: [(Text, Text)],
+  added: [(Text, Text)],
+  renames: [(Text, Text)],
+) {
+  require items.all_distinct(id_of), updated.all_distinct(id_of), renames == added + older
+  require updated.map(id_of) == new_ids(items.map(id_of), added)
+  require updated.map(zone_of) == items.map(zone_of)
+
+  claim {
+    before = arrange_in_zones(items, id_of, zone_of, saved, first, older)
+    after = arrange_in_zones(updated, id_of, zone_of, before.order, second, renames)
+    if are_brand_new(added, items.map(id_of), before.order) {
+      after.items().map(id_of) == new_ids(before.items().map(id_of), added)
+    }
+  }
+
+  keys = items.map(id_of)
+  before = arrange_in_zones(items, id_of, zone_of, saved, first, older)
+  after = arrange_in_zones(updated, id_of, zone_of, before.order, second, renames)
+  prove before.items().map(id_of) == screen_keys(before)
+  prove after.items().map(id_of) == screen_keys(after)
+  if are_brand_new(added, keys, before.order) {
+    prove without_repeats(before.order) == before.order
+    order_is_renamed(before.order, after.order, keys, added, older)
+    zones_are_renamed(before, after, items, updated, added)
+    screen_is_renamed(before, after, added)
+  }
+}
+
+// Each rename gives another of the current keys a key of its own that the order doesn't have.
+spec fn are_brand_new(renames: [(Text, Text)], current: [Text], order: [Text]) -> Bool {
+  renames.all_distinct(rename => rename.0)
+    and renames.all_distinct(rename => rename.1)
+    and every rename in renames { current.has(rename.0) and not order.has(rename.1) }
+}
+
+spec fn new_id(key: Text, renames: [(Text, Text)]) -> Text {
+  claim result == key or any rename in renames { rename == (key, result) }
+
+  if renames.find_where(rename => rename.0 == key) is some(index) { renames[index].1 } else { key }
+}
+
+spec fn new_ids(keys: [Text], renames: [(Text, Text)]) -> List<Text> {
+  keys.map(key => new_id(key, renames))
+}
+
 // Generic code is only proved for the types and key functions that it's given. These have the
 // calls' own claims proved for a compound key, and for a key function that ignores case.
 

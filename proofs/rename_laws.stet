@@ -37,3 +37,138 @@ proof fn same_where_kept<K: Exact>(before: [K], after: [K], kept: [K]) {
   last = before.size - 1
   if last >= 0 { same_where_kept(before[..last], after[..last], kept) }
 }
+
+proof fn order_is_renamed(
+  before: [Text],
+  after: [Text],
+  keys: [Text],
+  added: [(Text, Text)],
+  older: [(Text, Text)],
+) {
+  spec current = new_ids(keys, added)
+
+  require are_brand_new(added, keys, before), every key in keys { before.has(key) }
+  require is_update(after, current, after_renames(before, current, added + older))
+
+  claim after == new_ids(before, added)
+
+  prove every rename in added { new_id(rename.0, added) == rename.1 }
+  prove every rename in added { current.has(rename.1) }
+  prove every rename in added { not current.has(rename.0) }
+  all_apply(before, current, added)
+  prove every key in current { new_ids(before, added).has(key) }
+  none_left(before, current, added, older)
+  filter_all(after, key => after_renames(before, current, added + older).has(key))
+}
+
+proof fn all_apply(known: [Text], current: [Text], renames: [(Text, Text)]) {
+  require are_brand_new(renames, known, known)
+  require every rename in renames { current.has(rename.1) and not current.has(rename.0) }
+  claim after_renames(known, current, renames) == new_ids(known, renames)
+
+  if renames.last() is some((old_key, new_key)) {
+    earlier = renames[..renames.size - 1]
+    all_apply(known, current, earlier)
+    prove new_id(old_key, earlier) == old_key
+    prove new_ids(known, earlier).has(old_key)
+    prove not new_ids(known, earlier).has(new_key)
+    prove every key in known {
+      new_id(key, renames)
+        == if new_id(key, earlier) == old_key { new_key } else { new_id(key, earlier) }
+    }
+  }
+}
+
+// Once every item has a place, the rest of the list does nothing.
+proof fn none_left(known: [Text], current: [Text], front: [(Text, Text)], rest: [(Text, Text)]) {
+  require every key in current { after_renames(known, current, front).has(key) }
+  claim after_renames(known, current, front + rest) == after_renames(known, current, front)
+
+  if rest.size > 0 {
+    none_left(known, current, front, rest[..rest.size - 1])
+    prove (front + rest)[..front.size + rest.size - 1] == front + rest[..rest.size - 1]
+  }
+}
+
+proof fn new_ids_differ(keys: [Text], order: [Text], renames: [(Text, Text)]) {
+  require are_brand_new(renames, keys, order), every key in keys { order.has(key) }
+  claim every key in order {
+    new_ids(keys, renames).has(new_id(key, renames)) == keys.has(key)
+  }
+}
+
+proof fn filter_new_ids(
+  before: [Text],
+  after: [Text],
+  renames: [(Text, Text)],
+  keep_old: fn(Text) -> Bool,
+  keep_new: fn(Text) -> Bool,
+) {
+  require after == new_ids(before, renames)
+  require every index, key in before { keep_old(key) == keep_new(after[index]) }
+  claim after.filter(keep_new) == new_ids(before.filter(keep_old), renames)
+
+  last = before.size - 1
+  if last >= 0 {
+    filter_new_ids(before[..last], after[..last], renames, keep_old, keep_new)
+  }
+}
+
+proof fn zones_are_renamed(
+  before: Zoned,
+  after: Zoned,
+  items: [Entry],
+  updated: [Entry],
+  renames: [(Text, Text)],
+) {
+  spec keys = before.default_keys()
+
+  require are_brand_new(renames, keys, before.order), every key in keys { before.order.has(key) }
+  require keys == items.map(id_of), after.default_keys() == updated.map(id_of)
+  require updated.map(id_of) == new_ids(keys, renames), updated.map(zone_of) == items.map(zone_of)
+  require every item in items { before.zone_of(item.id) == item.zone }
+  require every item in updated { after.zone_of(item.id) == item.zone }
+  require after.order == new_ids(before.order, renames)
+
+  claim every index, key in keys {
+    after.zone_of(after.default_keys()[index]) == before.zone_of(key)
+  }
+
+  claim every index, key in before.order {
+    after.zone_of(after.order[index]) == before.zone_of(key)
+  }
+
+  prove every index, key in keys {
+    after.zone_of(after.default_keys()[index]) == before.zone_of(key)
+  }
+
+  new_ids_differ(keys, before.order, renames)
+}
+
+proof fn screen_is_renamed(before: Zoned, after: Zoned, renames: [(Text, Text)]) {
+  require after.order == new_ids(before.order, renames)
+  require after.default_keys() == new_ids(before.default_keys(), renames)
+  require every index, key in before.default_keys() {
+    after.zone_of(after.default_keys()[index]) == before.zone_of(key)
+  }
+
+  require every index, key in before.order {
+    after.zone_of(after.order[index]) == before.zone_of(key)
+  }
+
+  claim screen_keys(after) == new_ids(screen_keys(before), renames)
+
+  prove every zone: Zone {
+    after.keys_in(zone) == new_ids(before.keys_in(zone), renames)
+  } by {
+    old_keys = if zone.is_locked { before.default_keys() } else { before.order }
+    new_keys = if zone.is_locked { after.default_keys() } else { after.order }
+    filter_new_ids(
+      old_keys,
+      new_keys,
+      renames,
+      key => before.zone_of(key) == zone,
+      key => after.zone_of(key) == zone,
+    )
+  }
+}

@@ -409,3 +409,26 @@ test "every pair of renames among five keys agrees with the model" {
     }
   }
 }
+
+test "an update that only gives brand-new keys shows every item where it was" (
+  keys: List<Id>,
+  zones: Zones,
+  saved: List<Id>,
+  changed: List<Id>,
+  newcomers: Placement,
+) {
+  items = without_repeats(keys)
+  renames = changed.filter(id => items.has(id)).map(id => (Int(id), id + 100))
+  new_keys = List.filled_by(12, id => if renames.has((id, id + 100)) { id + 100 } else { id })
+  plain = arrange(items, id => id, saved, newcomers)
+  zoned = arrange_in_zones(items, id => id, id => zones[id], saved, newcomers)
+
+  // It makes no difference whether the program saved the order that it last showed.
+  for loaded in [saved, plain.order] {
+    order = loaded.map(id => Int(id))
+    expect arrange(items, id => new_keys[id], order, newcomers, renames).items == plain.items
+    expect arrange_in_zones(items, id => new_keys[id], id => zones[id], order, newcomers, renames)
+        .items()
+      == zoned.items()
+  }
+}

@@ -307,7 +307,6 @@ pub proof fn saved_items_stay(
 
   order = arrange(items, id_of, saved, newcomers, renames).order
   kept = saved.filter(key => keys.has(key))
-  prove every key: Text { kept.has(key) == (saved.has(key) and keys.has(key)) }
   update_keeps(order, keys, saved, renames, kept)
   filter_both(order, key => keys.has(key), key => saved.has(key), key => kept.has(key))
   filter_same(without_repeats(saved), key => kept.has(key), key => keys.has(key))
@@ -343,7 +342,7 @@ pub proof fn only_renamed(
   if are_brand_new(added, keys, before.order) {
     prove without_repeats(before.order) == before.order
     order_is_renamed(before.order, after.order, keys, added, older)
-    new_ids_differ(keys, before.order, added)
+    same_keys_are_current(keys, before.order, added)
     filter_new_ids(before.order, after.order, added, key => keys.has(key), key => current.has(key))
   }
 }

@@ -22,7 +22,6 @@ proof fn update_keeps(
   claim every key in kept { order.has(key) }
 
   same_where_kept(known, renamed, kept)
-  prove every key in kept { renamed.has(key) }
   filter_again(order, key => renamed.has(key), key => kept.has(key))
 }
 
@@ -52,15 +51,11 @@ proof fn order_is_renamed(
 
   claim after == new_ids(before, added)
 
-  prove every rename in added { new_id(rename.0, added) == rename.1 }
-  prove every rename in added { current.has(rename.1) }
-  prove every rename in added { not current.has(rename.0) }
   all_apply(before, current, added)
-  prove every key in current { new_ids(before, added).has(key) }
   none_left(before, current, added, older)
-  filter_all(after, key => after_renames(before, current, added + older).has(key))
 }
 
+// Renames to brand-new keys never compete for a place or an item, so none is skipped.
 proof fn all_apply(known: [Text], current: [Text], renames: [(Text, Text)]) {
   require are_brand_new(renames, known, known)
   require every rename in renames { current.has(rename.1) and not current.has(rename.0) }
@@ -69,13 +64,7 @@ proof fn all_apply(known: [Text], current: [Text], renames: [(Text, Text)]) {
   if renames.last() is some((old_key, new_key)) {
     earlier = renames[..renames.size - 1]
     all_apply(known, current, earlier)
-    prove new_id(old_key, earlier) == old_key
-    prove new_ids(known, earlier).has(old_key)
     prove not new_ids(known, earlier).has(new_key)
-    prove every key in known {
-      new_id(key, renames)
-        == if new_id(key, earlier) == old_key { new_key } else { new_id(key, earlier) }
-    }
   }
 }
 
@@ -84,13 +73,11 @@ proof fn none_left(known: [Text], current: [Text], front: [(Text, Text)], rest: 
   require every key in current { after_renames(known, current, front).has(key) }
   claim after_renames(known, current, front + rest) == after_renames(known, current, front)
 
-  if rest.size > 0 {
-    none_left(known, current, front, rest[..rest.size - 1])
-    prove (front + rest)[..front.size + rest.size - 1] == front + rest[..rest.size - 1]
-  }
+  if rest.size > 0 { none_left(known, current, front, rest[..rest.size - 1]) }
 }
 
-proof fn new_ids_differ(keys: [Text], order: [Text], renames: [(Text, Text)]) {
+// A key of the order is current after the update just if it was before.
+proof fn same_keys_are_current(keys: [Text], order: [Text], renames: [(Text, Text)]) {
   require are_brand_new(renames, keys, order), every key in keys { order.has(key) }
   claim every key in order {
     new_ids(keys, renames).has(new_id(key, renames)) == keys.has(key)
@@ -137,12 +124,6 @@ proof fn zones_are_renamed(
   claim every index, key in before.order {
     after.zone_of(after.order[index]) == before.zone_of(key)
   }
-
-  prove every index, key in keys {
-    after.zone_of(after.default_keys()[index]) == before.zone_of(key)
-  }
-
-  new_ids_differ(keys, before.order, renames)
 }
 
 proof fn screen_is_renamed(before: Zoned, after: Zoned, renames: [(Text, Text)]) {

@@ -138,7 +138,8 @@ It fails with the `ViewError` that `reorder_view` would give for the arrangement
 
 ## What's proved
 - Every current item appears exactly once, and nothing else does. Without zones, the items are shown in the updated order.
-- The updated order has each saved or current key once, and no others. The saved keys keep their saved order, whether or not their items are present.
+- Renames replace saved keys in just the cases that are given above.
+- After those replacements, the updated order has each saved or current key once, and no others. The saved keys keep their saved order, whether or not their items are present.
 - Newcomers go where the `newcomers` table says.
 - `reorder_view` leaves every hidden key at its index, puts the visible keys in the chosen order, and loses or doubles no key.
 - With zones, the order to save is exactly the one without them. The items are shown zone by zone, each in its own zone, in the order that the `Zone` table gives.
@@ -146,16 +147,19 @@ It fails with the `ViewError` that `reorder_view` would give for the arrangement
 - Each call fails only in the cases that are given above, and always does in those. It reports the case and the indexes that are given there.
 - Each call ends, and never panics, given enough memory, a key type that isn't recursive and key and zone functions that end and never panic. No index or sum is left to be checked at run time.
 
-proved.stet has three laws about several calls without zones:
+proved.stet has four laws without zones, which hold for any list of renames:
+- The items that are saved under their own keys are shown in their saved order.
 - Applying the updated order again changes nothing.
-- After any number of updates, and of drags among current items, the saved items that were in no reordered view are still shown in their saved order, whichever items were absent. An absent item keeps its index through a drag, so it may come back between other neighbors.
+- After any number of updates, and of drags among current items, the saved items that were in no reordered view, and whose keys were no rename's old key, are still shown in their saved order, whichever items were absent. An absent item keeps its index through a drag, so it may come back between other neighbors.
 - After a drag among current items, arranging the same items by the result shows the view as it was left, and each hidden item at the position that it had.
 
-It has four more with zones:
+It has four more with zones, also for any renames:
 - Whatever order was saved, by a drag or otherwise, no item is shown before one of an earlier zone, and each locked zone is in its default order.
 - Applying the updated order again changes neither it nor the keys that each zone shows.
 - A view that's written back just as it was shown, with any items hidden, is accepted and leaves the order as it was.
 - After any drag that's accepted, arranging the same items with the same zones shows the view as it was left, and each hidden item at the position that it had.
+
+One law holds both with zones and without. If an update only gives some items keys that the last updated order doesn't have, and lists each of those renames once, ahead of any older ones, then arranging by that order shows every item where it was before.
 
 **Where the proofs stop.** The code is generic, but its claims are proved for particular types, and not for every type, key function or zone function. Those of each call are proved for Int, Text and `(Text, Int)` keys, and `arrange`'s also for a key function that folds ASCII case. The laws are proved for records with a Text key, and with a field that may hold any zone.
 
@@ -165,7 +169,7 @@ Your build checks the package's indexes and sums again for your own types, but n
 - The failures' messages.
 - That the key and zone functions are called once for each item, and that `:after_neighbor` is the default.
 - Keys that are records, variants, lists or borrowed text, and names that are folded by `unicode.name_key`.
-- That a million keys give the right answers, within 20 seconds a call. That catches quadratic work, and the speed is otherwise only measured.
+- That a million keys, and a million renames, give the right answers, within 20 seconds a call. That catches quadratic work, and the speed is otherwise only measured.
 - That the examples above print what their comments say, that adding the package gives no warning of a panic, that a key with its own `equals` is refused, and that a caller's `must not panic` accepts a list key and refuses a recursive one. test/importer.sh tries those in a new project.
 
-The tests also compare all four calls with a slow model, on generated lists and on generated histories of updates, drags and changes of zone. That includes which of a view's mistakes is reported. Without zones they also try every pair of lists of up to four keys, and with zones every way to give zones to three items.
+The tests also compare all four calls with a slow model, on generated lists and on generated histories of updates, drags and changes of zone. That includes which of a view's mistakes is reported. Without zones they also try every pair of lists of up to four keys, and with zones every way to give zones to three items. Renames are compared on generated lists, and in every pair among five keys.

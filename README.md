@@ -147,21 +147,25 @@ It fails with the `ViewError` that `reorder_view` would give for the arrangement
 - Each call fails only in the cases that are given above, and always does in those. It reports the case and the indexes that are given there.
 - Each call ends, and never panics, given enough memory, a key type that isn't recursive and key and zone functions that end and never panic. No index or sum is left to be checked at run time.
 
-proved.stet has four laws without zones, which hold for any list of renames:
+proved.stet has laws about several calls in a row. These hold without zones, for any list of renames:
 - The items that are saved under their own keys are shown in their saved order.
 - Applying the updated order again changes nothing.
-- After any number of updates, and of drags among current items, the saved items that were in no reordered view, and whose keys were no rename's old key, are still shown in their saved order, whichever items were absent. An absent item keeps its index through a drag, so it may come back between other neighbors.
-- After a drag among current items, arranging the same items by the result shows the view as it was left, and each hidden item at the position that it had.
+- Saved items keep their order among themselves through any number of updates and drags, even if they're absent for a while. That leaves out an item that was visible in a drag, or whose key was a rename's old key. Other items may be dragged past an absent one, so it can come back between new neighbors.
+- After a drag, arranging the same items by the result shows the view as it was left, and each hidden item at the position that it had.
 
-It has four more with zones, also for any renames:
-- Whatever order was saved, by a drag or otherwise, no item is shown before one of an earlier zone, and each locked zone is in its default order.
+Those two laws about drags assume that a view names only current items, which `reorder_view` doesn't check.
+
+These hold with zones, also for any list of renames:
+- Whatever order was saved, no item is shown before one of an earlier zone, and each locked zone is in its default order.
 - Applying the updated order again changes neither it nor the keys that each zone shows.
 - A view that's written back just as it was shown, with any items hidden, is accepted and leaves the order as it was.
 - After any drag that's accepted, arranging the same items with the same zones shows the view as it was left, and each hidden item at the position that it had.
 
-One law holds both with zones and without. If an update only gives some items keys that the last updated order doesn't have, and lists each of those renames once, ahead of any older ones, then arranging by that order shows every item where it was before.
+With zones or without, an update that only renames current items shows every item where it was before. That's proved if you saved the `order` from before the update, it has none of the new keys, and you list each new rename once, ahead of the older ones. If an older rename comes first, the item can move.
 
-**Where the proofs stop.** The code is generic, but its claims are proved for particular types, and not for every type, key function or zone function. Those of each call are proved for Int, Text and `(Text, Int)` keys, and `arrange`'s also for a key function that folds ASCII case. The laws are proved for records with a Text key, and with a field that may hold any zone.
+**Where the proofs stop.** The code is generic, but it's only proved for particular types, key functions and zone functions. The rules in the first list are proved for Int, Text and `(Text, Int)` keys, and `arrange`'s also for a key function that folds ASCII case. The laws are proved for records with a Text key and any zone.
+
+The proofs about zones read which ones are locked from the same table as the code does. So it's only tested that the pinned and free zones count as unlocked, which is what lets them follow the saved order and be dragged.
 
 Your build checks the package's indexes and sums again for your own types, but not the stack. A key of a recursive type, such as `type Trail = root | child(Trail, Int)`, is accepted, and one that's nested deeply enough makes the call panic as it's hashed or compared. To have every panic ruled out for your types and key function, write `must not panic` in the file that makes the calls. A release then refuses such a key, and you can use a list in its place.
 

@@ -40,6 +40,10 @@ data Column { id: Text, zone: Zone = :free }
 
 fn ids(columns: [Column]) -> Text { columns.map(column => column.id).join(" ") }
 
+fn store(order: [Text]) -> Text { order.join(" ") }
+
+fn load(stored: Str) -> List<Text> { stored.words().map(id => copy id) }
+
 fn main() {
   // Today's columns, in their default order. "date" is new.
   columns = [
@@ -52,7 +56,7 @@ fn main() {
 
   // Load the order from wherever you keep it.
   var stored: Text = "check size name actions"
-  saved = stored.words().map(id => copy id)
+  saved = load(stored)
 
   arrangement = arrange_in_zones(columns, column => column.id, column => column.zone, saved)
   Console.print(ids(arrangement.items()))  // check name size date actions
@@ -60,7 +64,7 @@ fn main() {
 
   // The user drags "date" in front of "size". Save the result, and not the view itself.
   to_save = reorder_in_zones(arrangement, ["check", "name", "date", "size", "actions"])
-  stored = to_save.join(" ")
+  stored = store(to_save)
   Console.print(stored)  // check date name size actions
 
   // Arrange again, both to draw the table and to be ready for the next drag.

@@ -1,6 +1,6 @@
 #!/bin/sh
-# Follows README.md in a new project: adds the package, runs the examples, and tries keys that
-# aren't allowed.
+# Follows README.md in a new project: adds the package, runs the examples, stores orders as they
+# show, and tries keys that aren't allowed.
 set -eu
 
 package=$PWD
@@ -19,17 +19,47 @@ fail() {
 stet add "$package" local/saved_order > ../added 2>&1 || fail "$(cat ../added)"
 if grep -i -E 'unproved|not proved|panic' ../added; then fail "adding the package gave a warning"; fi
 
-# The comment after each print in an example is the line that it should print.
-for example in 1 2 3; do
-  awk -v wanted="$example" '
+copy_example() {
+  awk -v wanted="$1" '
     /^```/ { is_inside = ($0 == "```stet" && ++seen == wanted); next }
     is_inside
   ' "$package/README.md" > src/main.stet
+}
+
+# The comment after each print in an example is the line that it should print.
+for example in 1 2 3; do
+  copy_example "$example"
   sed -n 's|^ *Console\.print(.*)  // ||p' src/main.stet > ../expected
   [ -s ../expected ] || fail "README.md has no example $example that says what it prints"
   stet run > ../printed
   diff -u ../expected ../printed
 done
+
+# Callers copy the table example's `store` and `load`, so these tests call the README's own.
+copy_example 2
+cat > src/main.tests <<'STET'
+test "a dragged column whose key has a space stays where it was put" {
+  columns = [Column { id: "name" }, Column { id: "due date" }, Column { id: "size" }]
+  view: List<Text> = ["name", "size", "due date"]
+  before = arrange_in_zones(columns, column => column.id, column => column.zone, [])
+  saved = load(store(reorder_in_zones(before, view)))
+  after = arrange_in_zones(columns, column => column.id, column => column.zone, saved)
+  expect after.items().map(column => column.id) == view
+  expect after.order == view
+}
+
+test "keys come back with their separators, spaces, quotes and accents" {
+  order: List<Text> = ["a,b", "", " padded ", "line\nbreak", "quote\" backslash\\", "größe"]
+  expect load(store(order)) == order
+}
+
+test "an empty order isn't confused with one whose only key is empty" {
+  expect load(store([])) == []
+  expect load(store([""])) == [""]
+}
+STET
+stet test > ../tested 2>&1 || fail "$(cat ../tested)"
+rm src/main.tests
 
 # The claims rely on equal keys being identical, so a looser equality has to be refused.
 cat > src/main.stet <<'STET'

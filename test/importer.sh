@@ -35,8 +35,19 @@ for example in 1 2 3; do
   diff -u ../expected ../printed
 done
 
-# Callers copy the table example's `store` and `load`, so these tests call the README's own.
+# Callers copy the table example's `store` and `load`, so these checks call the README's own.
 copy_example 2
+cat >> src/main.stet <<'STET'
+
+// Whatever its keys, an order that was stored loads, and is exactly as it was.
+pub fn stored_and_loaded(order: [Text]) -> List<Text> {
+  claim succeeds and result == order
+
+  load(store(order))
+}
+STET
+stet prove > ../proved 2>&1 || fail "$(cat ../proved)"
+
 cat > src/main.tests <<'STET'
 test "a dragged column whose key has a space stays where it was put" {
   columns = [Column { id: "name" }, Column { id: "due date" }, Column { id: "size" }]

@@ -19,6 +19,7 @@ The ticket on renames applies one whenever its old key is saved and its new key 
 11. After an accepted drag with zones, arranging the same items with the same zones shows the view as I left it, and every hidden item where it was on the screen.
 12. In a drag with zones, a key only trades places with visible keys of its own zone. Locked, hidden and absent keys keep their indexes.
 13. When an update only gives some items brand-new keys, and lists those renames, I see every item where it was before.
+14. An order that I store and load as the documentation shows comes back exactly as it was, whatever its keys.
 
 ## Other rules
 - In rules 1 and 4, a renamed item is the same item, so its place goes with it to its new key.

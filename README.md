@@ -34,15 +34,18 @@ demo/main.stet is a longer example, which follows a menu through two updates and
 Zones keep some items at either end, whatever was saved. Here the checkbox is always first and the actions always last, and the user has frozen the name at the start.
 
 ```stet
+import json
 import local/saved_order { Zone, arrange_in_zones, reorder_in_zones }
 
 data Column { id: Text, zone: Zone = :free }
 
 fn ids(columns: [Column]) -> Text { columns.map(column => column.id).join(" ") }
 
-fn store(order: [Text]) -> Text { order.join(" ") }
+// A key can hold any text, even a separator, and JSON brings each one back exactly.
+fn store(order: [Text]) -> Text { json.encode(order) }
 
-fn load(stored: Str) -> List<Text> { stored.words().map(id => copy id) }
+// This fails if the text isn't a JSON list of keys.
+fn load(stored: Str) -> List<Text> { json.decode<List<Text>>(stored) }
 
 fn main() {
   // Today's columns, in their default order. "date" is new.
@@ -54,8 +57,8 @@ fn main() {
     Column { id: "actions", zone: :locked_end },
   ]
 
-  // Load the order from wherever you keep it.
-  var stored: Text = "check size name actions"
+  // Load the order from wherever you keep it. If there's none yet, start with `[]`.
+  var stored: Text = `["check","size","name","actions"]`
   saved = load(stored)
 
   arrangement = arrange_in_zones(columns, column => column.id, column => column.zone, saved)
@@ -65,7 +68,7 @@ fn main() {
   // The user drags "date" in front of "size". Save the result, and not the view itself.
   to_save = reorder_in_zones(arrangement, ["check", "name", "date", "size", "actions"])
   stored = store(to_save)
-  Console.print(stored)  // check date name size actions
+  Console.print(stored)  // ["check","date","name","size","actions"]
 
   // Arrange again, both to draw the table and to be ready for the next drag.
   redrawn = arrange_in_zones(columns, column => column.id, column => column.zone, to_save)
@@ -166,6 +169,8 @@ These hold with zones, also for any list of renames:
 - After any drag that's accepted, arranging the same items with the same zones shows the view as it was left, and each hidden item at the position that it had.
 
 With zones or without, an update that only renames current items shows every item where it was before. That's proved if you saved the `order` from before the update, it has none of the new keys, and you list each new rename once, ahead of the older ones. If an older rename comes first, the item can move.
+
+The table example's `load` gives back exactly the order that its `store` was given, whatever text the keys hold and given enough memory. test/importer.sh proves that of the code above, from the claims of Stet's json library.
 
 **Where the proofs stop.** The code is generic, but it's only proved for particular types, key functions and zone functions. The rules in the first list are proved for Int, Text and `(Text, Int)` keys, and `arrange`'s also for a key function that folds ASCII case. The laws are proved for records with a Text key and any zone.
 

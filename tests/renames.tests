@@ -1,6 +1,7 @@
 // Examples of updates that change an item's key.
 import saved_order {
   DuplicateKey, Placement, ViewError, Zone, arrange, arrange_in_zones, reorder_in_zones,
+  reorder_view,
 }
 
 fn words(text: Str) -> List<Text> { text.words().map(word => copy word) }
@@ -89,6 +90,37 @@ test "an item that's saved under its new key stays there" {
 test "an item that still has the old key keeps its place" {
   expect arranged("title name date size", "size name date", "name>title", :last).1
     == "size name date title"
+}
+
+test "once an older release has saved, each release keeps its own place for a renamed item" {
+  (newer, older) = ("title date size", "name date size")
+  expect arranged(newer, "size name date", "name>title") == ("size title date", "size title date")
+
+  // The older release takes the item for a newcomer, and the user drags "date" there.
+  (shown, order) = arranged(older, "size title date", "")
+  expect (shown, order) == ("name size date", "name size title date")
+  dragged = reorder_view(words(order), words("name date size")).join(" ")
+  expect dragged == "name date title size"
+
+  expect arranged(newer, dragged, "name>title") == ("date title size", dragged)
+  expect arranged(older, dragged, "") == ("name date size", dragged)
+}
+
+test "a rename that ships after the change of key doesn't bring the place back" {
+  (shown, order) = arranged("title date size", "size date name", "")
+  expect (shown, order) == ("title size date", "title size date name")
+  expect arranged("title date size", order, "name>title") == (shown, order)
+}
+
+test "an item that's renamed to a removed item's key gets that item's place" {
+  expect arranged("title date size", "title size date name", "name>title")
+    == ("title size date", "title size date name")
+}
+
+test "a key can't be passed from one item to another, whichever rename is listed first" {
+  renames = each("name>title title>label", "title>label name>title")
+  expect arranged("label title size", "size title name", renames)
+    == ("label size title", "label size title name")
 }
 
 test "renaming a key to itself, or swapping two, does nothing" {

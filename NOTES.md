@@ -1,9 +1,7 @@
 # Notes
 
 ## Open questions about the spec
-The ticket on renames applies one whenever its old key is saved and its new key is a current item's. In two cases that would take a current item's own saved place from it, so the rules below win and the rename does nothing. Is that what's wanted?
-- **The new key is saved too.** With name size title saved, renaming name to title would move title in front of size, against rule 1. It would break rule 5 as well: the ticket's case 6 gives the order family age full, which the same renames would then turn into full age. So the item stays at its new key's place, and the old key stays in the order.
-- **The old key is still a current item's.** With size name date saved and both name and title current, renaming name to title would make name a newcomer, against rule 1. So name keeps its place, and title is the newcomer. An update therefore can't swap two keys, or rename an item and give its old key to another.
+None.
 
 ## Rules that must always hold
 1. The items that I've arranged before stay in the order that I saved. Zones are the only exception, and only in what's shown.
@@ -18,11 +16,12 @@ The ticket on renames applies one whenever its old key is saved and its new key 
 10. Zones alone never change my saved order: neither arranging with them, nor writing back a view just as it was shown.
 11. After an accepted drag with zones, arranging the same items with the same zones shows the view as I left it, and every hidden item where it was on the screen.
 12. In a drag with zones, a key only trades places with visible keys of its own zone. Locked, hidden and absent keys keep their indexes.
-13. When an update only gives some items brand-new keys, and lists those renames, I see every item where it was before.
+13. When an update only gives some items keys that no item has ever had, and lists those renames, I see every item where it was before.
 14. An order that I store and load as the documentation shows comes back exactly as it was, whatever its keys.
+15. A rename never moves an item that I saved under its own key.
 
 ## Other rules
-- In rules 1 and 4, a renamed item is the same item, so its place goes with it to its new key.
+- In rules 1 and 4, a renamed item is the same item, so its place goes with it to its new key. Rule 15 comes first, so a rename does nothing if its new key is saved already, or if its old key is still a current item's.
 - The list's order decides between two saved old keys of one item, even if one is left over from an earlier update. So for rule 13, an update lists its own renames ahead of older ones.
 - An absent key is nobody's default neighbor, and never comes between a newcomer and its neighbor.
 - A newcomer's neighbor may be in another zone, so the two may be shown apart.

@@ -79,10 +79,16 @@ fn main() {
 ## A renamed key
 When an update changes an item's key, list the old key and the new one, and the item keeps its place. Pass the same list on every call, since you can't tell how old a saved order is.
 
+**Before you rename a key, know the limits.** A saved order can't say which of two keys is the fresher, so a rename does nothing if its new key is saved already, or if its old key is still a current item's. Your user can then lose the place that they chose, and no call fails to tell you.
+- **An older release takes a renamed item for a newcomer.** That happens when a user goes back a release, or shares the order with a device that hasn't updated. Once the older release has saved, the order has both keys, and each release keeps its own place for that item. Moving it in one doesn't carry over to the other.
+- **A rename has to ship with the change of key.** A release that changes the key without it saves the item as a newcomer, and listing the rename afterward can't bring the place back.
+- **The new key has to be one that no item has ever had.** An order keeps the keys of items that were removed long ago, and an item that's given one of those jumps to the removed item's place.
+
 ```stet
 import local/saved_order { arrange }
 
-// Each is an old key and then today's. Add new ones at the front.
+// Each is an old key and then today's. Add new ones at the front, in the release that changes the
+// key, and choose a key that no item has ever had.
 const renames: List<(Text, Text)> = [("name", "title")]
 
 fn main() {
@@ -111,7 +117,7 @@ A key can be of any copyable type that a Map accepts, such as a Text, a tuple or
 The keys of absent items stay in `order` for good. To forget one, filter it out before you save.
 
 Each of `renames` is `(old_key, new_key)`. If the old key is saved and the new key is a current item's, the new key takes the old one's place in `order`, and that item isn't a newcomer. Any other rename does nothing, so while a renamed item is absent, its old key keeps the place.
-- A rename never moves an item that's saved under its own key. So it also does nothing if its new key is saved already, or if its old key is still a current item's. Don't swap keys, or give an old key to another item.
+- A rename never moves an item that's saved under its own key. So it also does nothing if its new key is saved already, or if its old key is still a current item's. Don't swap keys, or give an old key to another item. [A renamed key](#a-renamed-key) has the limits that follow from this.
 - Renames don't chain. For a key that changed twice, pair each old key with today's.
 - They're taken in the list's order, and one is skipped if an earlier one has given away its place or placed its item. List the newest first, since an order can hold several of an item's old keys.
 

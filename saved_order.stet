@@ -53,6 +53,9 @@ ViewError is Shown {
 // than once, its first place counts. Each rename is an old key and a new key. An item that isn't
 // saved under the new key takes the old key's place, unless a current item still has that key. Of
 // several renames for one place or one item, the first that applies wins.
+//
+// So ship a rename with the change of key, and choose a key that no item has ever had. An older
+// release takes the item for a newcomer, and once it has saved, each release keeps its own place.
 pub fn arrange<T: Copy, K: Key + Copy>(
   items: [T],
   key: fn(T) -> K,

@@ -1,7 +1,7 @@
 // Examples of tables with pinned and locked columns.
 import saved_order {
   DuplicateKey, Placement, ViewError, Zone, ZoneError, ZonedArrangement, arrange_in_zones,
-  reorder_in_zones,
+  reorder_in_zones, reorder_view,
 }
 
 // Each word stands for an item and for its key. `zones` has the words of each zone, between
@@ -118,6 +118,15 @@ fn dragged(view: Str) -> Text {
 
 test "a view that's written back as it was shown changes nothing" {
   expect dragged(each("k m b a d c e z", "", "m a d z")) == mixed_order
+}
+
+test "only the drag with zones keeps a pinned item's saved place" {
+  arrangement = arranged("a b c", "- / c / - / - / -", "a b c")
+  expect shown(arrangement) == "- / c / a b / - / -"
+  expect reorder_in_zones(arrangement, words("c a b")) == words("a b c")
+
+  // The drag without zones can't tell that c is only first because it's pinned.
+  expect reorder_view(arrangement.order, words("c a b")) == words("c a b")
 }
 
 test "visible keys trade places within their own zone, and the rest keep their indexes" {

@@ -31,7 +31,11 @@ fn main() {
 demo/main.stet is a longer example, which follows a menu through two updates and then locks an entry.
 
 ## A table with zones
-Zones keep some items at either end, whatever was saved. Here the checkbox is always first and the actions always last, and the user has frozen the name at the start.
+Zones keep some items at either end, whatever was saved.
+
+**Every drag on a screen with zones has to go through `reorder_in_zones`,** so replace your calls of `reorder_view` when you adopt them. `reorder_view` is only given keys, and can't know about zones. It saves pinned and locked items where the screen shows them, with no failure, and the places that your user had chosen are lost. With a b c saved and c pinned at the start, the screen shows c a b. `reorder_view` saves that, so c stays first once it's unpinned, where `reorder_in_zones` keeps a b c.
+
+Here the checkbox is always first and the actions always last, and the user has frozen the name at the start.
 
 ```stet
 import json
@@ -121,7 +125,7 @@ Each of `renames` is `(old_key, new_key)`. If the old key is saved and the new k
 - Renames don't chain. For a key that changed twice, pair each old key with today's.
 - They're taken in the list's order, and one is skipped if an earlier one has given away its place or placed its item. List the newest first, since an order can hold several of an item's old keys.
 
-**`reorder_view(order, view)`** returns the order to save after a drag. `view` is the visible keys in their new order, and they trade places among themselves. Pass the `order` that `arrange` returned, since the one that you loaded has no places for the newcomers. It fails with a `ViewError` unless each visible key is in both lists exactly once. If there are several mistakes, it reports the first of these that applies, at the lowest index where it does.
+**`reorder_view(order, view)`** returns the order to save after a drag on a screen without zones. `view` is the visible keys in their new order, and they trade places among themselves. Pass the `order` that `arrange` returned, since the one that you loaded has no places for the newcomers. It fails with a `ViewError` unless each visible key is in both lists exactly once. If there are several mistakes, it reports the first of these that applies, at the lowest index where it does.
 
 | `ViewError` | The mistake |
 |-|-|

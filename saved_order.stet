@@ -96,6 +96,9 @@ pub fn arrange<T: Copy, K: Key + Copy>(
 
 // Writes a reordered view back into the whole order, and returns the order to save. The view is the
 // visible keys in their new order. They trade places among themselves, and no other key moves.
+//
+// On a screen with zones, use `reorder_in_zones`. This would save pinned and locked items where
+// they're shown, and lose the places that they had.
 pub fn reorder_view<K: Key + Copy>(order: [K], view: [K]) -> List<K> fails ViewError {
   claim never panics
   claim terminates

@@ -65,7 +65,8 @@ pub fn ZonedArrangement.items_in(self, zone: Zone) -> [T] { @by_zone[Int(zone)] 
 
 internal fn ZonedArrangement.zone_of(self, key: K) -> Zone? { @zones[try @current.position(key)] }
 
-// Arranges items as `arrange` does, but shows them zone by zone.
+// Arranges items as `arrange` does, but shows them zone by zone. Write every drag back by
+// `reorder_in_zones`, since `reorder_view` would overwrite the places of pinned and locked items.
 pub fn arrange_in_zones<T: Copy, K: Key + Copy>(
   items: [T],
   key: fn(T) -> K,

@@ -13,7 +13,7 @@ None.
 7. After I reorder a view, it shows the order that I chose, and no key is lost or doubled.
 8. When several keys are repeated, a failure names the first repeat. A view's mistakes are reported in the order that README.md lists them.
 9. No saved order, newcomer or drag ever shows an item outside its zone, or locked items out of their default order.
-10. Zones alone never change my saved order: neither arranging with them, nor writing back a view just as it was shown by the drag with zones.
+10. Zones alone never change my saved order: neither arranging with them, nor using the drag with zones to write back a view just as it was shown.
 11. After an accepted drag with zones, arranging the same items with the same zones shows the view as I left it, and every hidden item where it was on the screen.
 12. In a drag with zones, a key only trades places with visible keys of its own zone. Locked, hidden and absent keys keep their indexes.
 13. When an update only gives some items keys that no item has ever had, and lists those renames, I see every item where it was before.

@@ -180,7 +180,7 @@ These hold with zones, also for any list of renames:
 
 With zones or without, an update that only renames current items shows every item where it was before. That's proved if you saved the `order` from before the update, it has none of the new keys, and you list each new rename once, ahead of the older ones. If an older rename comes first, the item can move.
 
-The table example's `load` gives back exactly the order that its `store` was given, whatever text the keys hold and given enough memory. test/importer.sh proves that of the code above, from the claims of Stet's json library.
+The table example's `load` gives back exactly the order that its `store` was given, whatever text the keys hold and given enough memory. test/importer.sh proves that of the example's own code, from the claims of Stet's json library.
 
 **Where the proofs stop.** The code is generic, but it's only proved for particular types, key functions and zone functions. The rules in the first list are proved for Int, Text and `(Text, Int)` keys, and `arrange`'s also for a key function that folds ASCII case. The laws are proved for records with a Text key and any zone.
 

@@ -48,10 +48,21 @@ test "newcomers follow their neighbors unless the caller says otherwise" {
   expect arrange([1, 2, 3], number => number, [1, 3]).items == [1, 2, 3]
 }
 
+test "a newcomer that has been saved no longer follows its neighbor" {
+  expect arranged("aXb", "ab", :after_neighbor) == ("aXb", "aXb")
+  expect reordered("aXb", "ba") == "bXa"
+  expect arranged("aXb", "bXa", :after_neighbor) == ("bXa", "bXa")
+}
+
 test "an absent item comes back to its place" {
   (shown, order) = arranged("abX", "bca", :last)
   expect shown == "baX"
   expect arranged("abcX", order, :last) == ("bcaX", "bcaX")
+}
+
+test "an absent key that the caller filters out is forgotten" {
+  expect arranged("aPbc", "cPab", :after_neighbor) == ("cPab", "cPab")
+  expect arranged("aPbc", "cab", :after_neighbor) == ("caPb", "caPb")
 }
 
 test "a key that was saved twice keeps its first place" {
@@ -113,6 +124,18 @@ test "a view with an absent key keeps a hidden key's index, but can move its ite
   (shown, order) = arranged("ha", "Pha", :after_neighbor)
   expect shown == "ha"
   expect arranged("ha", reordered(order, "aP"), :after_neighbor) == ("ah", "ahP")
+}
+
+test "a drag belongs on the order that arranging returned" {
+  loaded = "abc"
+  (_, returned) = arranged("aXbc", loaded, :after_neighbor)
+  expect reordered(returned, "ca") == "cXba"
+
+  // The loaded order has no place for the newcomer, so it moves if it's hidden, and can't be
+  // dragged.
+  expect reordered(loaded, "ca") == "cba"
+  expect arranged("aXbc", "cba", :after_neighbor).0 == "cbaX"
+  expect reordered(loaded, "Xa") fails :not_in_order(0)
 }
 
 test "a view of everything becomes the order" { expect reordered("abc", "bca") == "bca" }

@@ -1,6 +1,6 @@
 // Examples of updates that change an item's key.
 import saved_order {
-  DuplicateKey, Placement, ViewError, Zone, arrange, arrange_in_zones, reorder_in_zones,
+  DuplicateKey, Placement, ViewError, Zone, ZoneError, arrange, arrange_in_zones, reorder_in_zones,
   reorder_view,
 }
 
@@ -155,4 +155,38 @@ test "locked and pinned items are renamed too, and a drag only knows their new k
   expect reorder_in_zones(arrangement, words("pick title date size actions"))
     == words("size title pick date actions")
   expect reorder_in_zones(arrangement, words("name")) fails ViewError.not_in_order(0)
+}
+
+test "an item that's renamed while it's pinned keeps its saved place" {
+  items = words("title date size")
+  renames = renames_of("name>title")
+  pinned = arrange_in_zones(
+    items,
+    word => word,
+    word => if word == "title" { :pinned_end } else { :free },
+    words("size name date"),
+    renames: renames,
+  )
+  expect pinned.items() == words("size date title")
+  expect pinned.order == words("size title date")
+
+  freed = arrange_in_zones(items, word => word, _ => :free, pinned.order, renames: renames)
+  expect freed.items() == words("size title date")
+}
+
+test "locks, a rename, a newcomer and an absent key work together" {
+  arrangement = arrange_in_zones(
+    words("k title new m"),
+    word => word,
+    word => if word is "k" | "m" { :locked_start } else { :free },
+    words("m P name k"),
+    :last,
+    renames_of("name>title"),
+  )
+  expect arrangement.items() == words("k m title new")
+  expect arrangement.order == words("m P title k new")
+  expect reorder_in_zones(arrangement, words("k m new title")) == words("m P new k title")
+  expect reorder_in_zones(arrangement, words("m k new title")) fails ZoneError.locked_out_of_order(
+    1
+  )
 }

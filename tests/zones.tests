@@ -140,6 +140,20 @@ test "keys that are pinned at the end can be dragged too" {
   expect reorder_in_zones(arrangement, words("a y x")) == words("y a x")
 }
 
+test "a drag with zones doesn't change the arrangement" {
+  arrangement = arranged("a b c d", "", "")
+  expect reorder_in_zones(arrangement, words("b a")) == words("b a c d")
+  expect reorder_in_zones(arrangement, words("d c")) == words("a b d c")
+  expect reorder_in_zones(arranged("a b c d", "", "b a c d"), words("d c")) == words("b a d c")
+}
+
+test "a drag among pinned items lasts once they're unpinned" {
+  pinned = arranged("a b c d", "- / a d / - / - / -", "a b c d")
+  expect shown(pinned) == "- / a d / b c / - / -"
+  expect reorder_in_zones(pinned, words("d a b c")) == words("d b c a")
+  expect shown(arranged("a b c d", "", "d b c a")) == "- / - / d b c a / - / -"
+}
+
 test "a key can't be dragged out of its zone" {
   expect dragged("k d b") fails ZoneError.zone_out_of_order(2)
   expect dragged("b k") fails ZoneError.zone_out_of_order(1)

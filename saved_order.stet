@@ -81,17 +81,8 @@ pub fn arrange<T: Copy, K: Key + Copy>(
   claim if succeeds { is_update(result.order, keys, known) }
   claim if succeeds { is_placed(result.order, keys, known, newcomers) }
 
-  current = distinct_keys(items.map(key))
-  order = updated_order(current, renamed_keys(known_keys(saved), current, renames), newcomers)
-  indexes = default_indexes(order, current)
-  arranged = indexes.map(index => items[index])
-  prove is_permutation(arranged, items) by {
-    permutation_map(indexes, range_list(0, items.size), index => items[index])
-    prove identical(range_list(0, items.size).map(index => items[index]), items)
-  }
-
-  prove arranged.map(key) == indexes.map(index => keys[index])
-  Arrangement { items: arranged, order }
+  Layout { order, indexes, .. } = lay_out(items, key, saved, newcomers, renames)
+  Arrangement { items: indexes.map(index => items[index]), order }
 }
 
 // Writes a reordered view back into the whole order, and returns the order to save. The view is the
@@ -168,13 +159,63 @@ pub fn reorder_view<K: Key + Copy>(order: [K], view: [K]) -> List<K> fails ViewE
   reordered
 }
 
+// Where the items go if there are no zones. Both arranging calls start from this.
+type Layout<K: Key + Copy> {
+  // The items' keys, in their default order.
+  current: Set<K>,
+  // The order to save.
+  order: List<K>,
+  // The index of each item, in the order that its key has there.
+  indexes: List<Int>,
+}
+
+fn lay_out<T, K: Key + Copy>(
+  items: [T],
+  key: fn(T) -> K,
+  saved: [K],
+  newcomers: Placement,
+  renames: [(K, K)],
+) -> Layout<K> fails DuplicateKey {
+  spec keys = items.map(key)
+  spec known = after_renames(without_repeats(saved), keys, renames)
+
+  claim succeeds == keys.all_distinct(each => each)
+  claim if fails duplicate { is_first_duplicate(duplicate, keys) }
+
+  // These are short enough to remove the callers' guards, whatever the importer's types.
+  claim if succeeds { result.current.size <= items.size }
+  claim if succeeds { result.indexes.all(index => 0 <= index < items.size) }
+
+  claim if succeeds { result.current.keys() == keys }
+  claim if succeeds { is_update(result.order, keys, known) }
+  claim if succeeds { is_placed(result.order, keys, known, newcomers) }
+
+  // The indexes pick every item exactly once, in the updated order.
+  claim if succeeds {
+    picked = result.indexes.map(index => items[index])
+    is_permutation(picked, items) and picked.map(key) == result.order.filter(each => keys.has(each))
+  }
+
+  current = distinct_keys(items.map(key))
+  order = updated_order(current, renamed_keys(known_keys(saved), current, renames), newcomers)
+  indexes = default_indexes(order, current)
+  spec picked = indexes.map(index => items[index])
+  prove is_permutation(picked, items) by {
+    permutation_map(indexes, range_list(0, items.size), index => items[index])
+    prove identical(range_list(0, items.size).map(index => items[index]), items)
+  }
+
+  prove picked.map(key) == indexes.map(index => keys[index])
+  Layout { current, order, indexes }
+}
+
 // A Set keeps its keys in the order that they were added, so a key's position is its index here.
 fn distinct_keys<K: Key + Copy>(keys: [K]) -> Set<K> fails DuplicateKey {
   claim succeeds == keys.all_distinct(key => key)
   claim if succeeds { result.keys() == keys }
   claim if fails duplicate { is_first_duplicate(duplicate, keys) }
 
-  // This is short enough to remove the guard on arrange's index, whatever the importer's types.
+  // This is short enough for lay_out to pass on to its callers' guards.
   claim if succeeds { result.size <= keys.size }
 
   var seen = Set<K>()
@@ -215,7 +256,7 @@ fn default_indexes<K: Key + Copy>(order: [K], current: Set<K>) -> List<Int> {
 
   var indexes = List<Int>()
   for done, key in order {
-    // The compiler needs this to remove the guard on arrange's index.
+    // The compiler needs this to remove the guards on the arranging calls' indexes.
     invariant indexes.all(index => 0 <= index < current.size)
     invariant indexes.map(index => current.keys()[index])
       == order[..done].filter(each => current.keys().has(each))

@@ -19,6 +19,8 @@ pub type ZonedArrangement<T, K: Key + Copy> {
   // The items that each zone shows.
   by_zone: [List<T>; 5],
   // The current keys in their default order, and the zone of each. A drag is checked against these.
+  // They're the same size, but `<=` is enough for an index into `zones`, and the compiler can see
+  // that much for any importer's types. With `==`, the `where` would be tested at run time.
   current: Set<K>,
   zones: List<Zone>,
 } where current.size <= zones.size
@@ -88,6 +90,8 @@ pub fn arrange_in_zones<T: Copy, K: Key + Copy>(
     result.order == arrange(items, key, saved, newcomers, renames).order
   }
 
+  // This follows from the claim above, but the prover doesn't take that step for a caller. Without
+  // it, a caller's laws about the order are no longer proved.
   claim if succeeds { is_update(result.order, keys, known) }
 
   // Every current item appears exactly once.
@@ -114,10 +118,10 @@ pub fn arrange_in_zones<T: Copy, K: Key + Copy>(
     every item in items { result.zone_of(key(item)) == zone(item) }
   }
 
-  current = distinct_keys(items.map(key))
+  Layout { current, order, indexes } = lay_out(items, key, saved, newcomers, renames)
   zones = items.map(zone)
-  order = updated_order(current, renamed_keys(known_keys(saved), current, renames), newcomers)
 
+  // The locked zones are filled in the default order.
   var by_zone: [List<T>; 5] = [[], [], [], [], []]
   for index, item in items {
     invariant every each: Zone {
@@ -130,32 +134,33 @@ pub fn arrange_in_zones<T: Copy, K: Key + Copy>(
     if zones[index].is_locked { by_zone[Int(zones[index])].push(item) }
   }
 
-  indexes = default_indexes(order, current)
-  spec plain = indexes.map(index => items[index])
-  prove is_permutation(plain, items) by {
-    permutation_map(indexes, range_list(0, items.size), index => items[index])
-    prove identical(range_list(0, items.size).map(index => items[index]), items)
-  }
-
+  // The others are filled in the updated order, which is how `arrange` would show all the items.
+  spec unzoned = indexes.map(index => items[index])
   for done, index in indexes {
     invariant every each: Zone {
       identical(
         by_zone[Int(each)],
-        (if each.is_locked { items } else { plain[..done] }).filter(other => zone(other) == each),
+        (if each.is_locked { items } else { unzoned[..done] }).filter(other => zone(other) == each),
       )
     }
 
     if not zones[index].is_locked { by_zone[Int(zones[index])].push(items[index]) }
   }
 
-  proof zones_partition(items, plain, zone)
+  proof zones_partition(items, unzoned, zone)
   arrangement = ZonedArrangement { order, by_zone, current, zones }
   prove every item in items { arrangement.zone_of(key(item)) == zone(item) }
-  prove plain.map(key) == indexes.map(index => keys[index])
 
   // Only a current key has a zone, so an absent one is never shown.
   prove every each in arrangement.order { keys.has(each) or arrangement.zone_of(each) is none }
-  proof keys_by_zone(items, plain, arrangement.order, key, zone, each => arrangement.zone_of(each))
+  proof keys_by_zone(
+    items,
+    unzoned,
+    arrangement.order,
+    key,
+    zone,
+    each => arrangement.zone_of(each),
+  )
   arrangement
 }
 

@@ -16,13 +16,13 @@ internal proof fn others_keep_order<K: Exact>(before: [K], after: [K], view: [K]
   }
 }
 
-proof fn zones_partition<T: Exact>(items: [T], plain: [T], zone: fn(T) -> Zone) {
-  require is_permutation(plain, items)
+proof fn zones_partition<T: Exact>(items: [T], unzoned: [T], zone: fn(T) -> Zone) {
+  require is_permutation(unzoned, items)
   claim is_permutation(
     items.filter(item => zone(item) == :locked_start)
-      + plain.filter(item => zone(item) == :pinned_start)
-      + plain.filter(item => zone(item) == :free)
-      + plain.filter(item => zone(item) == :pinned_end)
+      + unzoned.filter(item => zone(item) == :pinned_start)
+      + unzoned.filter(item => zone(item) == :free)
+      + unzoned.filter(item => zone(item) == :pinned_end)
       + items.filter(item => zone(item) == :locked_end),
     items,
   )
@@ -31,7 +31,7 @@ proof fn zones_partition<T: Exact>(items: [T], plain: [T], zone: fn(T) -> Zone) 
 // Picking a zone's items and taking their keys is the same as picking that zone's keys.
 proof fn keys_by_zone<T: Exact, K: Exact>(
   items: [T],
-  plain: [T],
+  unzoned: [T],
   order: [K],
   key: fn(T) -> K,
   zone: fn(T) -> Zone,
@@ -39,7 +39,7 @@ proof fn keys_by_zone<T: Exact, K: Exact>(
 ) {
   spec keys = items.map(key)
 
-  require is_permutation(plain, items), plain.map(key) == order.filter(each => keys.has(each))
+  require is_permutation(unzoned, items), unzoned.map(key) == order.filter(each => keys.has(each))
   require every item in items { zone_of(key(item)) == zone(item) }
   require every each in order { keys.has(each) or zone_of(each) is none }
 
@@ -51,10 +51,10 @@ proof fn keys_by_zone<T: Exact, K: Exact>(
   }
 
   claim every each: Zone {
-    plain.filter(item => zone(item) == each).map(key)
+    unzoned.filter(item => zone(item) == each).map(key)
       == order.filter(other => zone_of(other) == each)
   } by {
-    filter_by_key(plain, key, item => zone(item) == each, other => zone_of(other) == each)
+    filter_by_key(unzoned, key, item => zone(item) == each, other => zone_of(other) == each)
     filter_again(order, other => keys.has(other), other => zone_of(other) == each)
   }
 }

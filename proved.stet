@@ -2,8 +2,8 @@
 // its proofs, and users can't import it.
 import ./saved_order {
   Placement, Zone, ZonedArrangement, after_renames, arrange, arrange_in_zones, distinct_once,
-  filter_again, filter_by_key, is_update, others_keep_order, reorder_in_zones, reorder_view,
-  without_repeats,
+  filter_again, filter_by_key, is_in_sequence, is_update, others_keep_order, reorder_in_zones,
+  reorder_view, without_repeats,
 }
 
 part proofs/rename_laws, proofs/zone_laws

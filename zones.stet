@@ -188,8 +188,7 @@ pub fn reorder_in_zones<T, K: Key + Copy>(arrangement: ZonedArrangement<T, K>, v
   // Each of those zones shows the order that was chosen, and no key is lost or doubled.
   claim if succeeds {
     every zone: Zone {
-      visible = view.filter(key => arrangement.zone_of(key) == zone)
-      zone.is_locked or result.filter(key => visible.has(key)) == visible
+      zone.is_locked or is_in_sequence(arrangement.visible_in(zone, view), result)
     }
   }
 
@@ -208,26 +207,23 @@ pub fn reorder_in_zones<T, K: Key + Copy>(arrangement: ZonedArrangement<T, K>, v
 
     // A later zone's turn doesn't undo the order that an earlier one was given.
     invariant every each: Zone {
-      visible = view.filter(key => arrangement.zone_of(key) == each)
-      each.is_locked or Int(each) >= done or order.filter(key => visible.has(key)) == visible
+      each.is_locked
+        or Int(each) >= done
+        or is_in_sequence(arrangement.visible_in(each, view), order)
     }
 
     if not zone.is_locked {
       spec earlier = order
-      in_zone = view.filter(key => arrangement.zone_of(key) == zone)
-      prove every key: K {
-        in_zone.has(key) == (view.has(key) and arrangement.zone_of(key) == zone)
-      }
-
-      order = reorder_view(order, in_zone)
+      visible = view.filter(key => arrangement.zone_of(key) == zone)
+      prove visible == arrangement.visible_in(zone, view)
+      order = reorder_view(order, visible)
       prove every each: Zone {
-        visible = view.filter(key => arrangement.zone_of(key) == each)
+        others = arrangement.visible_in(each, view)
         each == zone
-          or order.filter(key => visible.has(key)) == earlier.filter(key => visible.has(key))
+          or order.filter(key => others.has(key)) == earlier.filter(key => others.has(key))
       } by {
         if each != zone {
-          visible = view.filter(key => arrangement.zone_of(key) == each)
-          others_keep_order(earlier, order, in_zone, visible)
+          others_keep_order(earlier, order, visible, arrangement.visible_in(each, view))
         }
       }
     }
@@ -269,6 +265,18 @@ pub spec fn ZonedArrangement.default_keys(self) -> List<K> { @current.keys() }
 // The keys that a zone should show.
 pub spec fn ZonedArrangement.keys_in(self, zone: Zone) -> List<K> {
   (if zone.is_locked { @default_keys() } else { @order }).filter(key => @zone_of(key) == zone)
+}
+
+// The visible keys of a zone, in the order that the view has them.
+pub spec fn ZonedArrangement.visible_in(self, zone: Zone, view: [K]) -> List<K> {
+  claim every key: K { result.has(key) == (view.has(key) and @zone_of(key) == zone) }
+
+  view.filter(key => @zone_of(key) == zone)
+}
+
+// The keys come in this sequence in the order, perhaps with others between them.
+pub spec fn is_in_sequence<K: Exact>(keys: [K], order: [K]) -> Bool {
+  order.filter(key => keys.has(key)) == keys
 }
 
 // The second key's zone comes before the first's.

@@ -54,41 +54,39 @@ proof fn view_is_shown(before: Zoned, after: Zoned, view: [Text]) {
   require has_same_zones(before, after)
 
   require every zone: Zone {
-    visible = view.filter(key => before.zone_of(key) == zone)
-    zone.is_locked or after.order.filter(key => visible.has(key)) == visible
+    zone.is_locked or is_in_sequence(before.visible_in(zone, view), after.order)
   }
 
   claim screen_keys(after).filter(key => view.has(key)) == view
 
   prove every zone: Zone {
-    after.keys_in(zone).filter(key => view.has(key))
-      == view.filter(key => before.zone_of(key) == zone)
+    after.keys_in(zone).filter(key => view.has(key)) == before.visible_in(zone, view)
   } by {
-    visible = view.filter(key => before.zone_of(key) == zone)
-    prove every key: Text {
-      visible.has(key) == (view.has(key) and before.zone_of(key) == zone)
-    }
-
     if zone.is_locked {
-      filter_both(
-        before.default_keys(),
-        key => before.zone_of(key) == zone,
-        key => view.has(key),
-        key => visible.has(key),
-      )
+      filter_visible(before, before.default_keys(), zone, view)
       locked_view_is_default(before, view, zone)
     } else {
-      filter_both(
-        after.order,
-        key => before.zone_of(key) == zone,
-        key => view.has(key),
-        key => visible.has(key),
-      )
+      filter_visible(before, after.order, zone, view)
     }
   }
 
   view_by_zones(before, view)
   filter_screen(after, key => view.has(key))
+}
+
+// Picking a zone's keys and then the view's is the same as picking the zone's visible keys.
+proof fn filter_visible(shown: Zoned, keys: [Text], zone: Zone, view: [Text]) {
+  spec visible = shown.visible_in(zone, view)
+
+  claim keys.filter(key => shown.zone_of(key) == zone).filter(key => view.has(key))
+    == keys.filter(key => visible.has(key))
+
+  filter_both(
+    keys,
+    key => shown.zone_of(key) == zone,
+    key => view.has(key),
+    key => visible.has(key),
+  )
 }
 
 proof fn filter_screen(shown: Zoned, keep: fn(Text) -> Bool) {
@@ -104,11 +102,11 @@ proof fn filter_screen(shown: Zoned, keep: fn(Text) -> Bool) {
 proof fn view_by_zones(shown: Zoned, view: [Text]) {
   require shown.allows(view)
   claim view
-    == view.filter(key => shown.zone_of(key) == :locked_start)
-      + view.filter(key => shown.zone_of(key) == :pinned_start)
-      + view.filter(key => shown.zone_of(key) == :free)
-      + view.filter(key => shown.zone_of(key) == :pinned_end)
-      + view.filter(key => shown.zone_of(key) == :locked_end)
+    == shown.visible_in(:locked_start, view)
+      + shown.visible_in(:pinned_start, view)
+      + shown.visible_in(:free, view)
+      + shown.visible_in(:pinned_end, view)
+      + shown.visible_in(:locked_end, view)
 
   last = view.size - 1
   if last >= 0 {
@@ -116,7 +114,7 @@ proof fn view_by_zones(shown: Zoned, view: [Text]) {
     last_is_latest(shown, view)
     prove every zone: Zone {
       if shown.zone_of(view[last]) is some(latest) and Int(zone) > Int(latest) {
-        view[..last].filter(key => shown.zone_of(key) == zone).is_empty()
+        shown.visible_in(zone, view[..last]).is_empty()
       }
     } by {
       filter_none(view[..last], key => shown.zone_of(key) == zone)
@@ -137,12 +135,9 @@ proof fn last_is_latest(shown: Zoned, view: [Text]) {
 
 proof fn locked_view_is_default(shown: Zoned, view: [Text], zone: Zone) {
   require shown.allows(view), view.all_distinct(key => key), zone.is_locked
-  claim {
-    visible = view.filter(key => shown.zone_of(key) == zone)
-    shown.default_keys().filter(key => visible.has(key)) == visible
-  }
+  claim is_in_sequence(shown.visible_in(zone, view), shown.default_keys())
 
-  visible = view.filter(key => shown.zone_of(key) == zone)
+  visible = shown.visible_in(zone, view)
   defaults = shown.default_keys()
   prove every second in 0..view.size {
     every first in 0..second { may_precede(shown, view[first], view[second]) }
@@ -216,8 +211,7 @@ proof fn nothing_traded(shown: Zoned, view: [Text], order: [Text]) {
   require view == screen_keys(shown).filter(key => view.has(key))
   require shown.has_traded(order, view, Zone.all.size)
   require every zone: Zone {
-    visible = view.filter(key => shown.zone_of(key) == zone)
-    zone.is_locked or order.filter(key => visible.has(key)) == visible
+    zone.is_locked or is_in_sequence(shown.visible_in(zone, view), order)
   }
 
   claim order == shown.order
@@ -228,20 +222,10 @@ proof fn nothing_traded(shown: Zoned, view: [Text], order: [Text]) {
     }
   } by {
     if not zone.is_locked {
-      visible = view.filter(key => shown.zone_of(key) == zone)
-      prove every key: Text {
-        visible.has(key) == (view.has(key) and shown.zone_of(key) == zone)
-      }
-
       screen_zone(shown, zone)
       filters_commute(screen_keys(shown), key => view.has(key), key => shown.zone_of(key) == zone)
-      filter_both(
-        shown.order,
-        key => shown.zone_of(key) == zone,
-        key => view.has(key),
-        key => visible.has(key),
-      )
-      same_places(shown.order, order, visible)
+      filter_visible(shown, shown.order, zone, view)
+      same_places(shown.order, order, shown.visible_in(zone, view))
     }
   }
 }

@@ -1,9 +1,10 @@
 // Laws about several calls, and the types that the calls are proved for. This file is only here for
 // its proofs, and users can't import it.
 import ./saved_order {
-  Placement, Zone, ZonedArrangement, after_renames, arrange, arrange_in_zones, distinct_once,
-  filter_again, filter_by_key, is_in_sequence, is_update, others_keep_order, reorder_in_zones,
-  reorder_view, without_repeats,
+  Placement, Zone, ZonedArrangement, after_renames, all_pairs, arrange, arrange_in_zones,
+  distinct_once, filter_both, filter_by_key, filter_pairs, filters_commute, is_in_sequence,
+  is_update, reorder_in_zones, reorder_view, same_places, same_sorted, same_where_kept,
+  without_repeats,
 }
 
 part proofs/rename_laws, proofs/zone_laws
@@ -81,7 +82,7 @@ pub fn come_back(
     prove every key in visit.view { arranged.has(key) }
     prove every key in visit.view { not untouched.has(key) }
     dragged = reorder_view(arranged, visit.view)
-    proof others_keep_order(arranged, dragged, visit.view, untouched)
+    proof same_where_kept(arranged, dragged, untouched)
     proof permutation_distinct(dragged, arranged, key => key)
     proof permutation_has_same_items(dragged, arranged)
     prove without_repeats(dragged) == dragged
@@ -131,7 +132,7 @@ pub proof fn drag(
   prove without_repeats(order) == order
   after = arrange(items, id_of, order, second, renames)
   prove after.order == order by { filter_all(after.order, key => order.has(key)) }
-  filter_again(order, key => keys.has(key), key => view.has(key))
+  filter_both(order, key => keys.has(key), key => view.has(key), key => view.has(key))
   unmoved_in_filter(before, order, view, key => keys.has(key))
 }
 
@@ -436,8 +437,4 @@ proof fn unmoved_in_filter(before: [Text], after: [Text], view: [Text], keep: fn
 
   last = before.size - 1
   if last >= 0 { unmoved_in_filter(before[..last], after[..last], view, keep) }
-}
-
-proof fn filters_commute<K: Exact>(keys: [K], a: fn(K) -> Bool, b: fn(K) -> Bool) {
-  claim identical(keys.filter(a).filter(b), keys.filter(b).filter(a))
 }

@@ -5,7 +5,7 @@ pub module
 
 must not panic
 
-part newcomers, renames, zones, proofs/zones
+part newcomers, renames, zones, proofs/lists, proofs/zones
 
 // Where the newcomers go, which are the items that the saved order doesn't mention. With
 // :after_neighbor, each goes right after the item that's before it in the default order, or first
@@ -272,22 +272,6 @@ fn default_indexes<K: Key + Copy>(order: [K], current: Set<K>) -> List<Int> {
   }
 
   indexes
-}
-
-proof fn counted_once(size: Int, index: Int) {
-  claim range_list(0, size).count_of(index) == Int(0 <= index < size)
-
-  if size > 0 { counted_once(size - 1, index) }
-}
-
-internal proof fn distinct_once<K: Exact>(keys: [K], key: K) {
-  require keys.all_distinct(each => each)
-  claim keys.count_of(key) == Int(keys.has(key))
-}
-
-proof fn count_in_filter<K: Exact>(keys: [K], keep: fn(K) -> Bool, key: K) {
-  require keep(key)
-  claim keys.filter(keep).count_of(key) == keys.count_of(key)
 }
 
 // The claims are written in terms of these definitions, which are never compiled.

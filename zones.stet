@@ -223,7 +223,7 @@ pub fn reorder_in_zones<T, K: Key + Copy>(arrangement: ZonedArrangement<T, K>, v
           or order.filter(key => others.has(key)) == earlier.filter(key => others.has(key))
       } by {
         if each != zone {
-          others_keep_order(earlier, order, visible, arrangement.visible_in(each, view))
+          same_where_kept(earlier, order, arrangement.visible_in(each, view))
         }
       }
     }

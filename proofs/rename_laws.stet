@@ -22,19 +22,7 @@ proof fn update_keeps(
   claim every key in kept { order.has(key) }
 
   same_where_kept(known, renamed, kept)
-  filter_again(order, key => renamed.has(key), key => kept.has(key))
-}
-
-proof fn same_where_kept<K: Exact>(before: [K], after: [K], kept: [K]) {
-  require after.size == before.size
-  require every index, key in before {
-    after[index] == key or not (kept.has(key) or kept.has(after[index]))
-  }
-
-  claim after.filter(key => kept.has(key)) == before.filter(key => kept.has(key))
-
-  last = before.size - 1
-  if last >= 0 { same_where_kept(before[..last], after[..last], kept) }
+  filter_both(order, key => renamed.has(key), key => kept.has(key), key => kept.has(key))
 }
 
 proof fn order_is_renamed(

@@ -17,12 +17,6 @@ spec fn may_precede(shown: Zoned, first: Text, second: Text) -> Bool {
   first != second and not shown.goes_back(first, second) and not shown.swaps_locked(first, second)
 }
 
-spec fn all_pairs(keys: [Text], related: fn(Text, Text) -> Bool) -> Bool {
-  every second in 0..keys.size {
-    every first in 0..second { related(keys[first], keys[second]) }
-  }
-}
-
 // Each zone of `after` has the keys that `before` puts in it.
 spec fn has_same_zones(before: Zoned, after: Zoned) -> Bool {
   every zone: Zone {
@@ -159,19 +153,6 @@ proof fn locked_view_is_default(shown: Zoned, view: [Text], zone: Zone) {
   same_sorted(defaults.filter(key => visible.has(key)), visible, (a, b) => may_precede(shown, a, b))
 }
 
-// Two lists of the same keys are equal if no pair comes one way round in one and the other way in
-// the other.
-proof fn same_sorted(left: [Text], right: [Text], precedes: fn(Text, Text) -> Bool) {
-  require left.all_distinct(key => key), right.all_distinct(key => key)
-  require every key in left { right.has(key) }, every key in right { left.has(key) }
-  require all_pairs(left, (a, b) => not precedes(b, a)), all_pairs(right, precedes)
-  claim left == right
-
-  if left.size > 0 {
-    same_sorted(left[..left.size - 1], right[..right.size - 1], precedes)
-  }
-}
-
 proof fn hidden_stay_on_screen(before: Zoned, after: Zoned, view: [Text]) {
   require before.has_traded(after.order, view, Zone.all.size)
   require has_same_zones(before, after)
@@ -237,28 +218,4 @@ proof fn screen_zone(shown: Zoned, zone: Zone) {
     shown.keys_in(other).filter(key => shown.zone_of(key) == zone)
       == if other == zone { shown.keys_in(other) } else { [] }
   }
-}
-
-proof fn filter_pairs(keys: [Text], keep: fn(Text) -> Bool, related: fn(Text, Text) -> Bool) {
-  require all_pairs(keys, related)
-  claim all_pairs(keys.filter(keep), related)
-
-  last = keys.size - 1
-  if last >= 0 { filter_pairs(keys[..last], keep, related) }
-}
-
-proof fn filter_both<K: Exact>(keys: [K], a: fn(K) -> Bool, b: fn(K) -> Bool, both: fn(K) -> Bool) {
-  require every key in keys { both(key) == (a(key) and b(key)) }
-  claim identical(keys.filter(a).filter(b), keys.filter(both))
-}
-
-// If the visible keys have the same places and come in the same order, none has moved.
-proof fn same_places(before: [Text], after: [Text], visible: [Text]) {
-  require after.size == before.size,
-    every index, key in before { visible.has(key) == visible.has(after[index]) }
-  require after.filter(key => visible.has(key)) == before.filter(key => visible.has(key))
-  claim every index, key in before { not visible.has(key) or after[index] == key }
-
-  last = before.size - 1
-  if last >= 0 { same_places(before[..last], after[..last], visible) }
 }

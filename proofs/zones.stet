@@ -1,21 +1,8 @@
-// Lemmas for the claims in zones.stet. The laws in proved.stet use some of them too.
+// Lemmas for the claims in zones.stet.
 
 part of saved_order
 
-internal proof fn others_keep_order<K: Exact>(before: [K], after: [K], view: [K], others: [K]) {
-  require after.size == before.size, every key in view { not others.has(key) }
-  require every index, key in before {
-    if view.has(key) { view.has(after[index]) } else { after[index] == key }
-  }
-
-  claim after.filter(key => others.has(key)) == before.filter(key => others.has(key))
-
-  last = before.size - 1
-  if last >= 0 {
-    others_keep_order(before[..last], after[..last], view, others)
-  }
-}
-
+// Between them, the five zones have every item once.
 proof fn zones_partition<T: Exact>(items: [T], unzoned: [T], zone: fn(T) -> Zone) {
   require is_permutation(unzoned, items)
   claim is_permutation(
@@ -55,21 +42,11 @@ proof fn keys_by_zone<T: Exact, K: Exact>(
       == order.filter(other => zone_of(other) == each)
   } by {
     filter_by_key(unzoned, key, item => zone(item) == each, other => zone_of(other) == each)
-    filter_again(order, other => keys.has(other), other => zone_of(other) == each)
+    filter_both(
+      order,
+      other => keys.has(other),
+      other => zone_of(other) == each,
+      other => zone_of(other) == each,
+    )
   }
-}
-
-internal proof fn filter_by_key<T: Exact, K: Exact>(
-  items: [T],
-  key: fn(T) -> K,
-  keep: fn(T) -> Bool,
-  keep_key: fn(K) -> Bool,
-) {
-  require every item in items { keep(item) == keep_key(key(item)) }
-  claim identical(items.filter(keep).map(key), items.map(key).filter(keep_key))
-}
-
-internal proof fn filter_again<K: Exact>(keys: [K], wide: fn(K) -> Bool, narrow: fn(K) -> Bool) {
-  require every key in keys { wide(key) or not narrow(key) }
-  claim identical(keys.filter(wide).filter(narrow), keys.filter(narrow))
 }

@@ -3,8 +3,8 @@
 import ./saved_order {
   Placement, Zone, ZonedArrangement, after_renames, all_pairs, arrange, arrange_in_zones,
   distinct_once, filter_both, filter_by_key, filter_pairs, filters_commute, is_in_sequence,
-  is_update, reorder_in_zones, reorder_view, same_places, same_sorted, same_where_kept,
-  without_repeats,
+  is_update, reorder_in_zones, reorder_view, same_distinct_keys, same_places, same_sorted,
+  same_where_kept, without_repeats,
 }
 
 part proofs/rename_laws, proofs/zone_laws
@@ -32,7 +32,7 @@ pub proof fn apply_twice(
 
   once = arrange(items, id_of, saved, first, renames)
   twice = arrange(items, id_of, once.order, second, renames)
-  prove twice.order == once.order by { filter_all(twice.order, key => once.order.has(key)) }
+  order_is_left_alone(once.order, twice.order, items, renames)
 }
 
 // The items are arranged, and then a view of them is reordered. With no drag, the view is empty.
@@ -83,9 +83,7 @@ pub fn come_back(
     prove every key in visit.view { not untouched.has(key) }
     dragged = reorder_view(arranged, visit.view)
     proof same_where_kept(arranged, dragged, untouched)
-    proof permutation_distinct(dragged, arranged, key => key)
-    proof permutation_has_same_items(dragged, arranged)
-    prove without_repeats(dragged) == dragged
+    proof same_distinct_keys(arranged, dragged)
     order = dragged
   }
 
@@ -113,8 +111,7 @@ pub proof fn drag(
   second: Placement,
   renames: [(Text, Text)],
 ) {
-  require items.all_distinct(id_of)
-  require view.all_distinct(key => key), every key in view { items.map(id_of).has(key) }
+  require items.all_distinct(id_of), is_view_of(view, items)
 
   claim {
     before = arrange(items, id_of, saved, first, renames)
@@ -127,11 +124,9 @@ pub proof fn drag(
   before = arrange(items, id_of, saved, first, renames).order
   prove every key in before { before.count_of(key) == 1 } by { distinct_once(before, key) }
   order = reorder_view(before, view)
-  permutation_distinct(order, before, key => key)
-  permutation_has_same_items(order, before)
-  prove without_repeats(order) == order
   after = arrange(items, id_of, order, second, renames)
-  prove after.order == order by { filter_all(after.order, key => order.has(key)) }
+  same_distinct_keys(before, order)
+  order_is_left_alone(order, after.order, items, renames)
   filter_both(order, key => keys.has(key), key => view.has(key), key => view.has(key))
   unmoved_in_filter(before, order, view, key => keys.has(key))
 }
@@ -217,7 +212,7 @@ pub proof fn apply_twice_in_zones(
 
   once = arrange_in_zones(items, id_of, zone_of, saved, first, renames)
   twice = arrange_in_zones(items, id_of, zone_of, once.order, second, renames)
-  prove twice.order == once.order by { filter_all(twice.order, key => once.order.has(key)) }
+  order_is_left_alone(once.order, twice.order, items, renames)
   prove every key: Text { twice.zone_of(key) == once.zone_of(key) }
   prove every zone: Zone { twice.keys_in(zone) == once.keys_in(zone) }
 }
@@ -275,11 +270,9 @@ pub proof fn drag_in_zones(
 
   before = arrange_in_zones(items, id_of, zone_of, saved, first, renames)
   if reorder_in_zones(before, view) returns order {
-    permutation_distinct(order, before.order, key => key)
-    permutation_has_same_items(order, before.order)
-    prove without_repeats(order) == order
     after = arrange_in_zones(items, id_of, zone_of, order, second, renames)
-    prove after.order == order by { filter_all(after.order, key => order.has(key)) }
+    same_distinct_keys(before.order, order)
+    order_is_left_alone(order, after.order, items, renames)
     prove every key: Text { after.zone_of(key) == before.zone_of(key) }
     prove before.items().map(id_of) == screen_keys(before)
     prove after.items().map(id_of) == screen_keys(after)
@@ -428,6 +421,25 @@ pub fn with_compound_keys(
 
 pub fn ignoring_case(items: [Entry], saved: [Text], newcomers: Placement, renames: [(Text, Text)]) {
   _ = arrange(items, entry => entry.id.lower_ascii(), saved, newcomers, renames)
+}
+
+// Arranging, with zones or without, doesn't change an order that has no repeats and has every
+// item's key.
+proof fn order_is_left_alone(
+  order: [Text],
+  updated: [Text],
+  items: [Entry],
+  renames: [(Text, Text)],
+) {
+  spec keys = items.map(id_of)
+
+  require order.all_distinct(key => key), every key in keys { order.has(key) }
+  require is_update(updated, keys, after_renames(without_repeats(order), keys, renames))
+
+  claim updated == order
+
+  prove without_repeats(order) == order
+  filter_all(updated, key => order.has(key))
 }
 
 proof fn unmoved_in_filter(before: [Text], after: [Text], view: [Text], keep: fn(Text) -> Bool) {

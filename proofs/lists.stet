@@ -21,6 +21,16 @@ proof fn count_in_filter<K: Exact>(keys: [K], keep: fn(K) -> Bool, key: K) {
   claim keys.filter(keep).count_of(key) == keys.count_of(key)
 }
 
+// Reordering a list with no repeats gives it none, and neither adds nor loses a key.
+internal proof fn same_distinct_keys<K: Exact>(before: [K], after: [K]) {
+  require before.all_distinct(key => key), is_permutation(after, before)
+  claim after.all_distinct(key => key)
+  claim every key in before { after.has(key) }, every key in after { before.has(key) }
+
+  permutation_distinct(after, before, key => key)
+  permutation_has_same_items(after, before)
+}
+
 // Filtering one list
 
 // Two filters make one. If the second is the narrower, `both` is just that one.

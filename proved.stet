@@ -11,9 +11,9 @@ part proofs/rename_laws, proofs/zone_laws
 
 pub data Entry { id: Text, label: Text, zone: Zone }
 
-fn id_of(entry: Entry) -> Text { entry.id }
+fn entry_id(entry: Entry) -> Text { entry.id }
 
-fn zone_of(entry: Entry) -> Zone { entry.zone }
+fn entry_zone(entry: Entry) -> Zone { entry.zone }
 
 // Applying the updated order again changes nothing, wherever newcomers would go the second time.
 pub proof fn apply_twice(
@@ -23,15 +23,15 @@ pub proof fn apply_twice(
   second: Placement,
   renames: [(Text, Text)],
 ) {
-  require items.all_distinct(id_of)
+  require items.all_distinct(entry_id)
 
   claim {
-    once = arrange(items, id_of, saved, first, renames)
-    arrange(items, id_of, once.order, second, renames) == once
+    once = arrange(items, entry_id, saved, first, renames)
+    arrange(items, entry_id, once.order, second, renames) == once
   }
 
-  once = arrange(items, id_of, saved, first, renames)
-  twice = arrange(items, id_of, once.order, second, renames)
+  once = arrange(items, entry_id, saved, first, renames)
+  twice = arrange(items, entry_id, once.order, second, renames)
   order_is_left_alone(once.order, twice.order, items, renames)
 }
 
@@ -60,23 +60,24 @@ pub fn come_back(
   proved require every visit in between { is_view_of(visit.view, visit.items) }
 
   claim succeeds
-    == (later.all_distinct(id_of) and every visit in between { visit.items.all_distinct(id_of) })
+    == (later.all_distinct(entry_id)
+      and every visit in between { visit.items.all_distinct(entry_id) })
   claim if succeeds {
     result.filter(key => untouched.has(key))
       == without_repeats(saved)
         .filter(key => untouched.has(key))
-        .filter(key => later.map(id_of).has(key))
+        .filter(key => later.map(entry_id).has(key))
   }
 
   var order = copy saved
   for done, visit in between {
-    invariant every at in 0..done { between[at].items.all_distinct(id_of) }
+    invariant every at in 0..done { between[at].items.all_distinct(entry_id) }
     invariant every key in untouched { order.has(key) }
     invariant without_repeats(order).filter(key => untouched.has(key))
       == without_repeats(saved).filter(key => untouched.has(key))
 
-    arranged = arrange(visit.items, id_of, order, visit.newcomers, visit.renames).order
-    proof update_keeps(arranged, visit.items.map(id_of), order, visit.renames, untouched)
+    arranged = arrange(visit.items, entry_id, order, visit.newcomers, visit.renames).order
+    proof update_keeps(arranged, visit.items.map(entry_id), order, visit.renames, untouched)
     prove every key in arranged { arranged.count_of(key) == 1 } by { distinct_once(arranged, key) }
     prove is_view_of(visit.view, visit.items)
     prove every key in visit.view { arranged.has(key) }
@@ -87,10 +88,10 @@ pub fn come_back(
     order = dragged
   }
 
-  last = arrange(later, id_of, order, newcomers, renames)
-  proof update_keeps(last.order, later.map(id_of), order, renames, untouched)
-  proof filters_commute(last.order, key => later.map(id_of).has(key), key => untouched.has(key))
-  last.items.map(id_of)
+  last = arrange(later, entry_id, order, newcomers, renames)
+  proof update_keeps(last.order, later.map(entry_id), order, renames, untouched)
+  proof filters_commute(last.order, key => later.map(entry_id).has(key), key => untouched.has(key))
+  last.items.map(entry_id)
 }
 
 spec fn is_old_key(key: Text, renames: [(Text, Text)]) -> Bool {
@@ -98,7 +99,7 @@ spec fn is_old_key(key: Text, renames: [(Text, Text)]) -> Bool {
 }
 
 spec fn is_view_of(view: [Text], items: [Entry]) -> Bool {
-  view.all_distinct(key => key) and every key in view { items.map(id_of).has(key) }
+  view.all_distinct(key => key) and every key in view { items.map(entry_id).has(key) }
 }
 
 // After a drag in a filtered view, the next arrangement shows that view as it was left. Once the
@@ -111,20 +112,20 @@ pub proof fn drag(
   second: Placement,
   renames: [(Text, Text)],
 ) {
-  require items.all_distinct(id_of), is_view_of(view, items)
+  require items.all_distinct(entry_id), is_view_of(view, items)
 
   claim {
-    before = arrange(items, id_of, saved, first, renames)
-    after = arrange(items, id_of, reorder_view(before.order, view), second, renames)
-    after.items.map(id_of).filter(key => view.has(key)) == view
-      and hidden_unmoved(before.items.map(id_of), after.items.map(id_of), view)
+    before = arrange(items, entry_id, saved, first, renames)
+    after = arrange(items, entry_id, reorder_view(before.order, view), second, renames)
+    after.items.map(entry_id).filter(key => view.has(key)) == view
+      and hidden_unmoved(before.items.map(entry_id), after.items.map(entry_id), view)
   }
 
-  keys = items.map(id_of)
-  before = arrange(items, id_of, saved, first, renames).order
+  keys = items.map(entry_id)
+  before = arrange(items, entry_id, saved, first, renames).order
   prove every key in before { before.count_of(key) == 1 } by { distinct_once(before, key) }
   order = reorder_view(before, view)
-  after = arrange(items, id_of, order, second, renames)
+  after = arrange(items, entry_id, order, second, renames)
   same_distinct_keys(before, order)
   order_is_left_alone(order, after.order, items, renames)
   filter_both(order, key => keys.has(key), key => view.has(key), key => view.has(key))
@@ -143,17 +144,17 @@ pub proof fn zones_hold(
   newcomers: Placement,
   renames: [(Text, Text)],
 ) {
-  require items.all_distinct(id_of)
+  require items.all_distinct(entry_id)
 
   claim {
-    screen = arrange_in_zones(items, id_of, zone_of, saved, newcomers, renames).items()
+    screen = arrange_in_zones(items, entry_id, entry_zone, saved, newcomers, renames).items()
     (every index in 1..screen.size { Int(screen[index - 1].zone) <= Int(screen[index].zone) })
       and every zone: Zone {
         if zone is :locked_start | :locked_end { ids_in(screen, zone) == ids_in(items, zone) }
       }
   }
 
-  arrangement = arrange_in_zones(items, id_of, zone_of, saved, newcomers, renames)
+  arrangement = arrange_in_zones(items, entry_id, entry_zone, saved, newcomers, renames)
   screen = arrangement.items()
   prove every zone: Zone {
     every entry in arrangement.items_in(zone) { entry.zone == zone }
@@ -177,11 +178,11 @@ pub proof fn zones_hold(
   }
 
   prove every zone: Zone {
-    ids_in(items, zone) == items.map(id_of).filter(key => arrangement.zone_of(key) == zone)
+    ids_in(items, zone) == items.map(entry_id).filter(key => arrangement.zone_of(key) == zone)
   } by {
     filter_by_key(
       items,
-      id_of,
+      entry_id,
       entry => entry.zone == zone,
       key => arrangement.zone_of(key) == zone,
     )
@@ -189,7 +190,7 @@ pub proof fn zones_hold(
 }
 
 spec fn ids_in(items: [Entry], zone: Zone) -> List<Text> {
-  items.filter(entry => entry.zone == zone).map(id_of)
+  items.filter(entry => entry.zone == zone).map(entry_id)
 }
 
 // Applying the updated order again changes nothing with zones either.
@@ -200,18 +201,18 @@ pub proof fn apply_twice_in_zones(
   second: Placement,
   renames: [(Text, Text)],
 ) {
-  require items.all_distinct(id_of)
+  require items.all_distinct(entry_id)
 
   claim {
-    once = arrange_in_zones(items, id_of, zone_of, saved, first, renames)
-    twice = arrange_in_zones(items, id_of, zone_of, once.order, second, renames)
+    once = arrange_in_zones(items, entry_id, entry_zone, saved, first, renames)
+    twice = arrange_in_zones(items, entry_id, entry_zone, once.order, second, renames)
     twice.order == once.order and every zone: Zone {
-      twice.items_in(zone).map(id_of) == once.items_in(zone).map(id_of)
+      twice.items_in(zone).map(entry_id) == once.items_in(zone).map(entry_id)
     }
   }
 
-  once = arrange_in_zones(items, id_of, zone_of, saved, first, renames)
-  twice = arrange_in_zones(items, id_of, zone_of, once.order, second, renames)
+  once = arrange_in_zones(items, entry_id, entry_zone, saved, first, renames)
+  twice = arrange_in_zones(items, entry_id, entry_zone, once.order, second, renames)
   order_is_left_alone(once.order, twice.order, items, renames)
   prove every key: Text { twice.zone_of(key) == once.zone_of(key) }
   prove every zone: Zone { twice.keys_in(zone) == once.keys_in(zone) }
@@ -225,17 +226,17 @@ pub proof fn write_back_as_shown(
   newcomers: Placement,
   renames: [(Text, Text)],
 ) {
-  require items.all_distinct(id_of)
+  require items.all_distinct(entry_id)
 
   claim {
-    shown = arrange_in_zones(items, id_of, zone_of, saved, newcomers, renames)
-    if view == shown.items().map(id_of).filter(key => view.has(key)) {
+    shown = arrange_in_zones(items, entry_id, entry_zone, saved, newcomers, renames)
+    if view == shown.items().map(entry_id).filter(key => view.has(key)) {
       reorder_in_zones(shown, view) == shown.order
     }
   }
 
-  shown = arrange_in_zones(items, id_of, zone_of, saved, newcomers, renames)
-  prove shown.items().map(id_of) == screen_keys(shown)
+  shown = arrange_in_zones(items, entry_id, entry_zone, saved, newcomers, renames)
+  prove shown.items().map(entry_id) == screen_keys(shown)
   if view == screen_keys(shown).filter(key => view.has(key)) {
     screen_is_allowed(shown, view)
     prove every key in view { shown.order.count_of(key) == 1 } by {
@@ -257,25 +258,25 @@ pub proof fn drag_in_zones(
   second: Placement,
   renames: [(Text, Text)],
 ) {
-  require items.all_distinct(id_of)
+  require items.all_distinct(entry_id)
 
   claim {
-    before = arrange_in_zones(items, id_of, zone_of, saved, first, renames)
+    before = arrange_in_zones(items, entry_id, entry_zone, saved, first, renames)
     if reorder_in_zones(before, view) returns order {
-      after = arrange_in_zones(items, id_of, zone_of, order, second, renames)
-      after.items().map(id_of).filter(key => view.has(key)) == view
-        and hidden_unmoved(before.items().map(id_of), after.items().map(id_of), view)
+      after = arrange_in_zones(items, entry_id, entry_zone, order, second, renames)
+      after.items().map(entry_id).filter(key => view.has(key)) == view
+        and hidden_unmoved(before.items().map(entry_id), after.items().map(entry_id), view)
     }
   }
 
-  before = arrange_in_zones(items, id_of, zone_of, saved, first, renames)
+  before = arrange_in_zones(items, entry_id, entry_zone, saved, first, renames)
   if reorder_in_zones(before, view) returns order {
-    after = arrange_in_zones(items, id_of, zone_of, order, second, renames)
+    after = arrange_in_zones(items, entry_id, entry_zone, order, second, renames)
     same_distinct_keys(before.order, order)
     order_is_left_alone(order, after.order, items, renames)
     prove every key: Text { after.zone_of(key) == before.zone_of(key) }
-    prove before.items().map(id_of) == screen_keys(before)
-    prove after.items().map(id_of) == screen_keys(after)
+    prove before.items().map(entry_id) == screen_keys(before)
+    prove after.items().map(entry_id) == screen_keys(after)
     same_zones(before, after)
 
     view_is_shown(before, after, view)
@@ -290,16 +291,16 @@ pub proof fn saved_items_stay(
   newcomers: Placement,
   renames: [(Text, Text)],
 ) {
-  spec keys = items.map(id_of)
+  spec keys = items.map(entry_id)
 
-  require items.all_distinct(id_of)
+  require items.all_distinct(entry_id)
 
-  claim arrange(items, id_of, saved, newcomers, renames).items
-      .map(id_of)
+  claim arrange(items, entry_id, saved, newcomers, renames).items
+      .map(entry_id)
       .filter(key => saved.has(key))
     == without_repeats(saved).filter(key => keys.has(key))
 
-  order = arrange(items, id_of, saved, newcomers, renames).order
+  order = arrange(items, entry_id, saved, newcomers, renames).order
   kept = saved.filter(key => keys.has(key))
   update_keeps(order, keys, saved, renames, kept)
   filter_both(order, key => keys.has(key), key => saved.has(key), key => kept.has(key))
@@ -318,21 +319,21 @@ pub proof fn only_renamed(
   added: [(Text, Text)],
   renames: [(Text, Text)],
 ) {
-  require items.all_distinct(id_of), updated.all_distinct(id_of), renames == added + older
-  require updated.map(id_of) == new_ids(items.map(id_of), added)
+  require items.all_distinct(entry_id), updated.all_distinct(entry_id), renames == added + older
+  require updated.map(entry_id) == new_ids(items.map(entry_id), added)
 
   claim {
-    before = arrange(items, id_of, saved, first, older)
-    after = arrange(updated, id_of, before.order, second, renames)
-    if are_brand_new(added, items.map(id_of), before.order) {
-      after.items.map(id_of) == new_ids(before.items.map(id_of), added)
+    before = arrange(items, entry_id, saved, first, older)
+    after = arrange(updated, entry_id, before.order, second, renames)
+    if are_brand_new(added, items.map(entry_id), before.order) {
+      after.items.map(entry_id) == new_ids(before.items.map(entry_id), added)
     }
   }
 
-  keys = items.map(id_of)
-  current = updated.map(id_of)
-  before = arrange(items, id_of, saved, first, older)
-  after = arrange(updated, id_of, before.order, second, renames)
+  keys = items.map(entry_id)
+  current = updated.map(entry_id)
+  before = arrange(items, entry_id, saved, first, older)
+  after = arrange(updated, entry_id, before.order, second, renames)
   if are_brand_new(added, keys, before.order) {
     prove without_repeats(before.order) == before.order
     order_is_renamed(before.order, after.order, keys, added, older)
@@ -352,23 +353,23 @@ pub proof fn only_renamed_in_zones(
   added: [(Text, Text)],
   renames: [(Text, Text)],
 ) {
-  require items.all_distinct(id_of), updated.all_distinct(id_of), renames == added + older
-  require updated.map(id_of) == new_ids(items.map(id_of), added)
-  require updated.map(zone_of) == items.map(zone_of)
+  require items.all_distinct(entry_id), updated.all_distinct(entry_id), renames == added + older
+  require updated.map(entry_id) == new_ids(items.map(entry_id), added)
+  require updated.map(entry_zone) == items.map(entry_zone)
 
   claim {
-    before = arrange_in_zones(items, id_of, zone_of, saved, first, older)
-    after = arrange_in_zones(updated, id_of, zone_of, before.order, second, renames)
-    if are_brand_new(added, items.map(id_of), before.order) {
-      after.items().map(id_of) == new_ids(before.items().map(id_of), added)
+    before = arrange_in_zones(items, entry_id, entry_zone, saved, first, older)
+    after = arrange_in_zones(updated, entry_id, entry_zone, before.order, second, renames)
+    if are_brand_new(added, items.map(entry_id), before.order) {
+      after.items().map(entry_id) == new_ids(before.items().map(entry_id), added)
     }
   }
 
-  keys = items.map(id_of)
-  before = arrange_in_zones(items, id_of, zone_of, saved, first, older)
-  after = arrange_in_zones(updated, id_of, zone_of, before.order, second, renames)
-  prove before.items().map(id_of) == screen_keys(before)
-  prove after.items().map(id_of) == screen_keys(after)
+  keys = items.map(entry_id)
+  before = arrange_in_zones(items, entry_id, entry_zone, saved, first, older)
+  after = arrange_in_zones(updated, entry_id, entry_zone, before.order, second, renames)
+  prove before.items().map(entry_id) == screen_keys(before)
+  prove after.items().map(entry_id) == screen_keys(after)
   if are_brand_new(added, keys, before.order) {
     prove without_repeats(before.order) == before.order
     order_is_renamed(before.order, after.order, keys, added, older)
@@ -431,7 +432,7 @@ proof fn order_is_left_alone(
   items: [Entry],
   renames: [(Text, Text)],
 ) {
-  spec keys = items.map(id_of)
+  spec keys = items.map(entry_id)
 
   require order.all_distinct(key => key), every key in keys { order.has(key) }
   require is_update(updated, keys, after_renames(without_repeats(order), keys, renames))

@@ -99,8 +99,9 @@ proof fn zones_are_renamed(
   spec keys = before.default_keys()
 
   require are_brand_new(renames, keys, before.order), every key in keys { before.order.has(key) }
-  require keys == items.map(id_of), after.default_keys() == updated.map(id_of)
-  require updated.map(id_of) == new_ids(keys, renames), updated.map(zone_of) == items.map(zone_of)
+  require keys == items.map(entry_id), after.default_keys() == updated.map(entry_id)
+  require updated.map(entry_id) == new_ids(keys, renames),
+    updated.map(entry_zone) == items.map(entry_zone)
   require every item in items { before.zone_of(item.id) == item.zone }
   require every item in updated { after.zone_of(item.id) == item.zone }
   require after.order == new_ids(before.order, renames)

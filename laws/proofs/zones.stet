@@ -1,4 +1,4 @@
-// Lemmas for proved.stet's laws about a drag with zones.
+// Lemmas for laws/zones.stet.
 
 part of proved
 

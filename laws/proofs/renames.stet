@@ -1,29 +1,6 @@
-// Lemmas about renames, for the laws in proved.stet.
+// Lemmas for laws/renames.stet.
 
 part of proved
-
-// Saved keys stay in their order if each is current, or is the old key of no rename.
-proof fn update_keeps(
-  order: [Text],
-  current: [Text],
-  saved: [Text],
-  renames: [(Text, Text)],
-  kept: [Text],
-) {
-  spec known = without_repeats(saved)
-  spec renamed = after_renames(known, current, renames)
-
-  require is_update(order, current, renamed)
-  require every key in kept {
-    saved.has(key) and (current.has(key) or not is_old_key(key, renames))
-  }
-
-  claim order.filter(key => kept.has(key)) == known.filter(key => kept.has(key))
-  claim every key in kept { order.has(key) }
-
-  same_where_kept(known, renamed, kept)
-  filter_both(order, key => renamed.has(key), key => kept.has(key), key => kept.has(key))
-}
 
 proof fn order_is_renamed(
   before: [Text],

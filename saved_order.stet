@@ -153,7 +153,7 @@ pub fn reorder_view<K: Key + Copy>(order: [K], view: [K]) -> List<K> fails ViewE
   proof pigeonhole(view, key => key, found.keys())
   prove every key in view { reordered.count_of(key) == 1 } by {
     count_in_filter(reordered, each => view.has(each), key)
-    distinct_once(view, key)
+    distinct_once(view)
   }
 
   reordered

@@ -43,7 +43,7 @@ pub proof fn drag(
 
   keys = items.map(entry_id)
   before = arrange(items, entry_id, saved, first, renames).order
-  prove every key in before { before.count_of(key) == 1 } by { distinct_once(before, key) }
+  distinct_once(before)
   order = reorder_view(before, view)
   after = arrange(items, entry_id, order, second, renames)
   same_distinct_keys(before, order)
@@ -62,6 +62,7 @@ pub data Visit {
 
 // However many updates and drags there were in between, and whichever items were away in them, the
 // saved items that were in no reordered view and weren't renamed are shown in their saved order.
+// Unlike the other laws, this one makes its calls in its body, and its claim is about their result.
 pub fn come_back(
   between: [Visit],
   later: [Entry],
@@ -95,7 +96,7 @@ pub fn come_back(
 
     arranged = arrange(visit.items, entry_id, order, visit.newcomers, visit.renames).order
     proof update_keeps(arranged, visit.items.map(entry_id), order, visit.renames, untouched)
-    prove every key in arranged { arranged.count_of(key) == 1 } by { distinct_once(arranged, key) }
+    proof distinct_once(arranged)
     prove is_view_of(visit.view, visit.items)
     prove every key in visit.view { arranged.has(key) }
     prove every key in visit.view { not untouched.has(key) }
@@ -107,6 +108,7 @@ pub fn come_back(
 
   last = arrange(later, entry_id, order, newcomers, renames)
   proof update_keeps(last.order, later.map(entry_id), order, renames, untouched)
-  proof filters_commute(last.order, key => later.map(entry_id).has(key), key => untouched.has(key))
-  last.items.map(entry_id)
+  shown = last.items.map(entry_id)
+  proof kept_on_screen(shown, last.order, later.map(entry_id), without_repeats(saved), untouched)
+  shown
 }

@@ -20,39 +20,14 @@ pub proof fn zones_hold(
       }
   }
 
-  arrangement = arrange_in_zones(items, entry_id, entry_zone, saved, newcomers, renames)
-  screen = arrangement.items()
+  shown = arrange_in_zones(items, entry_id, entry_zone, saved, newcomers, renames)
+  screen = shown.items()
   prove every zone: Zone {
-    every entry in arrangement.items_in(zone) { entry.zone == zone }
+    every entry in shown.items_in(zone) { entry.zone == zone }
   }
 
-  prove every zone: Zone {
-    screen.filter(entry => entry.zone == zone) == arrangement.items_in(zone)
-  } by {
-    prove every other: Zone {
-      arrangement.items_in(other).filter(entry => entry.zone == zone)
-        == if other == zone { arrangement.items_in(other) } else { [] }
-    } by {
-      if other == zone {
-        filter_all(arrangement.items_in(other), entry => entry.zone == zone)
-      } else {
-        filter_none(arrangement.items_in(other), entry => entry.zone == zone)
-      }
-    }
-
-    cases zone
-  }
-
-  prove every zone: Zone {
-    ids_in(items, zone) == items.map(entry_id).filter(key => arrangement.zone_of(key) == zone)
-  } by {
-    filter_by_key(
-      items,
-      entry_id,
-      entry => entry.zone == zone,
-      key => arrangement.zone_of(key) == zone,
-    )
-  }
+  items_by_zone(shown, screen)
+  ids_by_zone(shown, items)
 }
 
 // Applying the updated order again changes nothing with zones either.
@@ -101,10 +76,7 @@ pub proof fn write_back_as_shown(
   prove shown.items().map(entry_id) == screen_keys(shown)
   if view == screen_keys(shown).filter(key => view.has(key)) {
     screen_is_allowed(shown, view)
-    prove every key in view { shown.order.count_of(key) == 1 } by {
-      distinct_once(shown.order, key)
-    }
-
+    distinct_once(shown.order)
     order = reorder_in_zones(shown, view)
     nothing_traded(shown, view, order)
   }

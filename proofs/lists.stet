@@ -11,9 +11,9 @@ proof fn counted_once(size: Int, index: Int) {
   if size > 0 { counted_once(size - 1, index) }
 }
 
-internal proof fn distinct_once<K: Exact>(keys: [K], key: K) {
-  require keys.all_distinct(each => each)
-  claim keys.count_of(key) == Int(keys.has(key))
+internal proof fn distinct_once<K: Exact>(keys: [K]) {
+  require keys.all_distinct(key => key)
+  claim every key in keys { keys.count_of(key) == 1 }
 }
 
 proof fn count_in_filter<K: Exact>(keys: [K], keep: fn(K) -> Bool, key: K) {

@@ -44,6 +44,22 @@ proof fn update_keeps(
   filter_both(order, key => renamed.has(key), key => kept.has(key), key => kept.has(key))
 }
 
+// If an order has the kept keys in their saved order, so does the screen, apart from absent ones.
+proof fn kept_on_screen(
+  screen: [Text],
+  order: [Text],
+  current: [Text],
+  saved: [Text],
+  kept: [Text],
+) {
+  require screen == order.filter(key => current.has(key))
+  require order.filter(key => kept.has(key)) == saved.filter(key => kept.has(key))
+  claim screen.filter(key => kept.has(key))
+    == saved.filter(key => kept.has(key)).filter(key => current.has(key))
+
+  filters_commute(order, key => current.has(key), key => kept.has(key))
+}
+
 proof fn unmoved_in_filter(before: [Text], after: [Text], view: [Text], keep: fn(Text) -> Bool) {
   require hidden_unmoved(before, after, view),
     every index, key in before { keep(key) == keep(after[index]) }

@@ -25,6 +25,46 @@ spec fn has_same_zones(before: Zoned, after: Zoned) -> Bool {
   }
 }
 
+// Picking a zone's items from the whole screen gives what that zone shows.
+proof fn items_by_zone(shown: Zoned, screen: [Entry]) {
+  require screen
+    == shown.items_in(:locked_start)
+      + shown.items_in(:pinned_start)
+      + shown.items_in(:free)
+      + shown.items_in(:pinned_end)
+      + shown.items_in(:locked_end)
+  require every zone: Zone {
+    every entry in shown.items_in(zone) { entry.zone == zone }
+  }
+
+  claim every zone: Zone {
+    screen.filter(entry => entry.zone == zone) == shown.items_in(zone)
+  } by {
+    prove every other: Zone {
+      shown.items_in(other).filter(entry => entry.zone == zone)
+        == if other == zone { shown.items_in(other) } else { [] }
+    } by {
+      if other == zone {
+        filter_all(shown.items_in(other), entry => entry.zone == zone)
+      } else {
+        filter_none(shown.items_in(other), entry => entry.zone == zone)
+      }
+    }
+
+    cases zone
+  }
+}
+
+// A zone's keys are the same whether the items or the arrangement are asked.
+proof fn ids_by_zone(shown: Zoned, items: [Entry]) {
+  require every item in items { shown.zone_of(item.id) == item.zone }
+  claim every zone: Zone {
+    ids_in(items, zone) == items.map(entry_id).filter(key => shown.zone_of(key) == zone)
+  } by {
+    filter_by_key(items, entry_id, entry => entry.zone == zone, key => shown.zone_of(key) == zone)
+  }
+}
+
 proof fn same_zones(before: Zoned, after: Zoned) {
   require after.default_keys() == before.default_keys(),
     every key: Text { after.zone_of(key) == before.zone_of(key) }

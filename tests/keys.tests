@@ -1,4 +1,5 @@
-// Tries keys that are made of several parts, and names that ignore case.
+// Tries other kinds of key: bytes, those that are made of several parts, borrowed text, and names
+// that ignore case.
 import saved_order {
   DuplicateKey, Placement, Zone, arrange, arrange_in_zones, reorder_in_zones, reorder_view,
 }
@@ -51,7 +52,7 @@ fn slot(id: Id) -> Slot {
   }
 }
 
-test "compound keys are arranged as plain ones are" (
+test "bytes and compound keys are arranged as plain ones are" (
   keys: List<Id>,
   saved: List<Id>,
   dragged: List<Id>,
@@ -59,6 +60,8 @@ test "compound keys are arranged as plain ones are" (
 ) {
   current = Set.of(keys).keys()
   view = Set.of(dragged).keys().filter(id => current.has(id) or saved.has(id))
+
+  expect_same_as_ids(id => u8(id), current, saved, view, newcomers)
 
   // No part of a key tells the ids apart by itself, and each list starts as the shorter ones do.
   expect_same_as_ids(id => (id / 3, id % 3), current, saved, view, newcomers)
@@ -79,6 +82,12 @@ test "a compound key is only repeated or found if all of its parts match" {
   expect reorder_view(cells[..3], cells) fails :repeated_in_view(3)
   expect reorder_view(cells, [(2, 1)]) fails :repeated_in_order(3)
   expect reorder_view(cells, [(1, 1), (2, 2)]) fails :not_in_order(1)
+}
+
+test "keys may be borrowed from the saved text" {
+  saved = "size,owner,name".split(',').list()
+  arrangement = arrange("name date size".words().list(), word => word, saved)
+  expect arrangement.order.join(",") == "size,owner,name,date"
 }
 
 test "with zones too, items and keys may be borrowed text" {

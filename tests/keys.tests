@@ -4,11 +4,10 @@ import saved_order {
   DuplicateKey, Placement, Zone, arrange, arrange_in_zones, reorder_in_zones, reorder_view,
 }
 import unicode
-
-type Id = Int where 0 <= it < 12
+import ./model { Id }
 
 // The calls may only ask whether two keys are equal. So if each id stands for a different key, they
-// have to give the answers that they give for the ids, which model.tests checks.
+// have to give the answers that they give for the ids, which against_model.tests checks.
 fn expect_same_as_ids<K: Key + Copy>(
   key_of: fn(Id) -> K,
   current: [Id],

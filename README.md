@@ -180,7 +180,7 @@ These hold with zones, also for any list of renames:
 
 With zones or without, an update that only renames current items shows every item where it was before. That's proved if you saved the `order` from before the update, it has none of the new keys, and you list each new rename once, ahead of the older ones. If an older rename comes first, the item can move.
 
-The table example's `load` gives back exactly the order that its `store` was given, whatever text the keys hold and given enough memory. test/importer.sh proves that of the example's own code, from the claims of Stet's json library.
+The table example's `load` gives back exactly the order that its `store` was given, whatever text the keys hold and given enough memory. test/readme_storage.sh proves that of the example's own code, from the claims of Stet's json library.
 
 **Where the proofs stop.** The code is generic, but it's only proved for particular types, key functions and zone functions. The rules in the first list are proved for Int, Text and `(Text, Int)` keys, and `arrange`'s also for a key function that folds ASCII case. The laws are proved for records with a Text key and any zone.
 
@@ -193,6 +193,6 @@ Your build checks the package's indexes and sums again for your own types, but n
 - That the key and zone functions are called once for each item, and that `:after_neighbor` is the default.
 - Keys that are records, variants, lists or borrowed text, and names that are folded by `unicode.name_key`.
 - That a million keys, and a million renames, give the right answers, within 20 seconds a call. That catches quadratic work, and the speed is otherwise only measured.
-- That the examples above print what their comments say, that adding the package gives no warning of a panic, that a key with its own `equals` is refused, and that a caller's `must not panic` accepts a list key and refuses a recursive one. test/importer.sh tries those in a new project.
+- That the examples above print what their comments say, that adding the package gives no warning of a panic, that a key with its own `equals` is refused, and that a caller's `must not panic` accepts a list key and refuses a recursive one. The scripts in test/ try those in new projects.
 
 The tests also compare all four calls with a slow model, on generated lists and on generated histories of updates, drags and changes of zone. That includes which of a view's mistakes is reported. Without zones they also try every pair of lists of up to four keys, and with zones every way to give zones to three items. Renames are compared on generated lists, and in every pair among five keys.

@@ -109,8 +109,8 @@ test "the keys in renames may be borrowed text" {
   expect arrangement.order.join(",") == "size,title"
 }
 
-// A type with its own `equals` can't be a key, which test/importer.sh checks. So to ignore case,
-// the key function has to fold it.
+// A type with its own `equals` can't be a key, which test/loose_equality.sh checks. So to ignore
+// case, the key function has to fold it.
 fn folded(name: Text) -> Text { unicode.name_key(name) }
 
 test "a name keeps its place when its case changes, and is shown as it's spelled today" {

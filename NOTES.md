@@ -19,6 +19,4 @@ None.
 - An absent key is nobody's default neighbor, and never comes between a newcomer and its neighbor.
 - A newcomer's neighbor may be in another zone, so the two may be shown apart.
 - Once a newcomer is in the saved order it's known, and no longer follows its neighbor around.
-- An absent key doesn't follow its neighbors through a drag. With a P b c saved and P absent, dragging c to the front gives c P a b.
-- Without zones, a view may name the key of an absent item, as long as the order has it. Hidden keys still keep their indexes, but their items can then move on the screen.
 - A hidden key that the order repeats is left as it is by `reorder_view`.

@@ -5,9 +5,9 @@
 // its proof. `stet doc proved.stet --list-claims` prints the promises alone.
 import ./saved_order {
   Placement, Zone, ZonedArrangement, after_renames, all_pairs, arrange, arrange_in_zones,
-  distinct_once, filter_both, filter_by_key, filter_pairs, filters_commute, is_in_sequence,
-  is_update, reorder_in_zones, reorder_view, same_distinct_keys, same_places, same_sorted,
-  same_where_kept, without_repeats,
+  distinct_once, filter_both, filter_pairs, filters_commute, is_in_sequence, is_update,
+  reorder_in_zones, reorder_view, same_distinct_keys, same_places, same_sorted, same_where_kept,
+  without_repeats,
 }
 
 // The laws.

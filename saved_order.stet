@@ -110,6 +110,7 @@ pub fn reorder_view<K: Key + Copy>(order: [K], view: [K]) -> List<K> fails ViewE
   visible = distinct_keys(view) catch duplicate { fail :repeated_in_view(duplicate.second) }
   var reordered = List<K>(), found = Set<K>()
   for index, key in order {
+    // Each key of the order gives one key of the result.
     invariant reordered.size == index
 
     // A visible key's place goes to a visible key, and a hidden key stays.
@@ -134,6 +135,7 @@ pub fn reorder_view<K: Key + Copy>(order: [K], view: [K]) -> List<K> fails ViewE
         pigeonhole(found.keys(), each => each, view)
       }
 
+      // A key that was found already is both before this index and at it.
       prove if found.has(key) { order.count_of(key) >= 2 } by {
         prove order == order[..index] + order[index..]
         count_of_concat(order[..index], order[index..], key)
@@ -151,6 +153,8 @@ pub fn reorder_view<K: Key + Copy>(order: [K], view: [K]) -> List<K> fails ViewE
 
   if view.find_where(key => not found.has(key)) is some(index) { fail :not_in_order(index) }
   proof pigeonhole(view, key => key, found.keys())
+
+  // The visible keys of the result are the view, which has each of them once.
   prove every key in view { reordered.count_of(key) == 1 } by {
     count_in_filter(reordered, each => view.has(each), key)
     distinct_once(view)

@@ -26,9 +26,6 @@ internal proof fn same_distinct_keys<K: Exact>(before: [K], after: [K]) {
   require before.all_distinct(key => key), is_permutation(after, before)
   claim after.all_distinct(key => key)
   claim every key in before { after.has(key) }, every key in after { before.has(key) }
-
-  permutation_distinct(after, before, key => key)
-  permutation_has_same_items(after, before)
 }
 
 // Filtering one list
@@ -48,7 +45,7 @@ internal proof fn filters_commute<K: Exact>(keys: [K], a: fn(K) -> Bool, b: fn(K
   claim identical(keys.filter(a).filter(b), keys.filter(b).filter(a))
 }
 
-internal proof fn filter_by_key<T: Exact, K: Exact>(
+proof fn filter_by_key<T: Exact, K: Exact>(
   items: [T],
   key: fn(T) -> K,
   keep: fn(T) -> Bool,

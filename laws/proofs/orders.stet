@@ -18,6 +18,8 @@ proof fn order_is_left_alone(
   claim updated == order
 
   prove without_repeats(order) == order
+
+  // There are no newcomers, so the known keys are the whole of the updated order.
   filter_all(updated, key => order.has(key))
 }
 
@@ -56,8 +58,6 @@ proof fn kept_on_screen(
   require order.filter(key => kept.has(key)) == saved.filter(key => kept.has(key))
   claim screen.filter(key => kept.has(key))
     == saved.filter(key => kept.has(key)).filter(key => current.has(key))
-
-  filters_commute(order, key => current.has(key), key => kept.has(key))
 }
 
 proof fn unmoved_in_filter(before: [Text], after: [Text], view: [Text], keep: fn(Text) -> Bool) {

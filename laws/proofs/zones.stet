@@ -44,14 +44,10 @@ proof fn items_by_zone(shown: Zoned, screen: [Entry]) {
       shown.items_in(other).filter(entry => entry.zone == zone)
         == if other == zone { shown.items_in(other) } else { [] }
     } by {
-      if other == zone {
-        filter_all(shown.items_in(other), entry => entry.zone == zone)
-      } else {
+      if other != zone {
         filter_none(shown.items_in(other), entry => entry.zone == zone)
       }
     }
-
-    cases zone
   }
 }
 
@@ -60,8 +56,6 @@ proof fn ids_by_zone(shown: Zoned, items: [Entry]) {
   require every item in items { shown.zone_of(item.id) == item.zone }
   claim every zone: Zone {
     ids_in(items, zone) == items.map(entry_id).filter(key => shown.zone_of(key) == zone)
-  } by {
-    filter_by_key(items, entry_id, entry => entry.zone == zone, key => shown.zone_of(key) == zone)
   }
 }
 
@@ -114,13 +108,6 @@ proof fn filter_visible(shown: Zoned, keys: [Text], zone: Zone, view: [Text]) {
 
   claim keys.filter(key => shown.zone_of(key) == zone).filter(key => view.has(key))
     == keys.filter(key => visible.has(key))
-
-  filter_both(
-    keys,
-    key => shown.zone_of(key) == zone,
-    key => view.has(key),
-    key => visible.has(key),
-  )
 }
 
 proof fn filter_screen(shown: Zoned, keep: fn(Text) -> Bool) {

@@ -196,8 +196,12 @@ fn lay_out<T, K: Key + Copy>(
 
   // The indexes pick every item exactly once, in the updated order.
   claim if succeeds {
-    picked = result.indexes.map(index => items[index])
-    is_permutation(picked, items) and picked.map(key) == result.order.filter(each => keys.has(each))
+    is_permutation(result.indexes.map(index => items[index]), items)
+  }
+
+  claim if succeeds {
+    result.indexes.map(index => items[index]).map(key)
+      == result.order.filter(each => keys.has(each))
   }
 
   current = distinct_keys(items.map(key))

@@ -147,20 +147,10 @@ pub fn arrange_in_zones<T: Copy, K: Key + Copy>(
     if not zones[index].is_locked { by_zone[Int(zones[index])].push(items[index]) }
   }
 
-  proof zones_partition(items, unzoned, zone)
   arrangement = ZonedArrangement { order, by_zone, current, zones }
   prove every item in items { arrangement.zone_of(key(item)) == zone(item) }
-
-  // Only a current key has a zone, so an absent one is never shown.
-  prove every each in arrangement.order { keys.has(each) or arrangement.zone_of(each) is none }
-  proof keys_by_zone(
-    items,
-    unzoned,
-    arrangement.order,
-    key,
-    zone,
-    each => arrangement.zone_of(each),
-  )
+  proof zones_partition(arrangement, items, unzoned, zone)
+  proof keys_by_zone(arrangement, items, unzoned, key, zone)
   arrangement
 }
 

@@ -1,52 +1,80 @@
-// Lemmas for the claims in zones.stet.
+// Lemmas for the claims in zones.stet. `unzoned` is the items in the updated order.
 
 part of saved_order
 
+// Each zone has its own items, which come from `items` if it's locked and otherwise from `unzoned`.
+spec fn is_filled<T: Copy, K: Key + Copy>(
+  arrangement: ZonedArrangement<T, K>,
+  items: [T],
+  unzoned: [T],
+  zone: fn(T) -> Zone,
+) -> Bool {
+  every each: Zone {
+    identical(
+      arrangement.items_in(each),
+      (if each.is_locked { items } else { unzoned }).filter(item => zone(item) == each),
+    )
+  }
+}
+
 // Between them, the five zones have every item once.
-proof fn zones_partition<T: Exact>(items: [T], unzoned: [T], zone: fn(T) -> Zone) {
-  require is_permutation(unzoned, items)
+proof fn zones_partition<T: Copy, K: Key + Copy>(
+  arrangement: ZonedArrangement<T, K>,
+  items: [T],
+  unzoned: [T],
+  zone: fn(T) -> Zone,
+) {
+  require is_filled(arrangement, items, unzoned, zone), is_permutation(unzoned, items)
   claim is_permutation(
-    items.filter(item => zone(item) == :locked_start)
-      + unzoned.filter(item => zone(item) == :pinned_start)
-      + unzoned.filter(item => zone(item) == :free)
-      + unzoned.filter(item => zone(item) == :pinned_end)
-      + items.filter(item => zone(item) == :locked_end),
+    arrangement.items_in(:locked_start)
+      + arrangement.items_in(:pinned_start)
+      + arrangement.items_in(:free)
+      + arrangement.items_in(:pinned_end)
+      + arrangement.items_in(:locked_end),
     items,
   )
 }
 
 // Picking a zone's items and taking their keys is the same as picking that zone's keys.
-proof fn keys_by_zone<T: Exact, K: Exact>(
+proof fn keys_by_zone<T: Copy, K: Key + Copy>(
+  arrangement: ZonedArrangement<T, K>,
   items: [T],
   unzoned: [T],
-  order: [K],
   key: fn(T) -> K,
   zone: fn(T) -> Zone,
-  zone_of: fn(K) -> Zone?,
 ) {
-  spec keys = items.map(key)
+  spec keys = arrangement.default_keys()
 
-  require is_permutation(unzoned, items), unzoned.map(key) == order.filter(each => keys.has(each))
-  require every item in items { zone_of(key(item)) == zone(item) }
-  require every each in order { keys.has(each) or zone_of(each) is none }
-
-  claim every each: Zone {
-    items.filter(item => zone(item) == each).map(key)
-      == keys.filter(other => zone_of(other) == each)
-  } by {
-    filter_by_key(items, key, item => zone(item) == each, other => zone_of(other) == each)
-  }
+  require is_filled(arrangement, items, unzoned, zone), is_permutation(unzoned, items)
+  require keys == items.map(key),
+    unzoned.map(key) == arrangement.order.filter(each => keys.has(each))
+  require every item in items { arrangement.zone_of(key(item)) == zone(item) }
 
   claim every each: Zone {
-    unzoned.filter(item => zone(item) == each).map(key)
-      == order.filter(other => zone_of(other) == each)
+    arrangement.items_in(each).map(key) == arrangement.keys_in(each)
   } by {
-    filter_by_key(unzoned, key, item => zone(item) == each, other => zone_of(other) == each)
-    filter_both(
-      order,
-      other => keys.has(other),
-      other => zone_of(other) == each,
-      other => zone_of(other) == each,
-    )
+    if each.is_locked {
+      filter_by_key(
+        items,
+        key,
+        item => zone(item) == each,
+        other => arrangement.zone_of(other) == each,
+      )
+    } else {
+      filter_by_key(
+        unzoned,
+        key,
+        item => zone(item) == each,
+        other => arrangement.zone_of(other) == each,
+      )
+
+      // Only a current key has a zone, so an absent one is never shown.
+      filter_both(
+        arrangement.order,
+        other => keys.has(other),
+        other => arrangement.zone_of(other) == each,
+        other => arrangement.zone_of(other) == each,
+      )
+    }
   }
 }

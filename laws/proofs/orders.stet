@@ -17,8 +17,6 @@ proof fn order_is_left_alone(
 
   claim updated == order
 
-  prove without_repeats(order) == order
-
   // There are no newcomers, so the known keys are the whole of the updated order.
   filter_all(updated, key => order.has(key))
 }

@@ -43,10 +43,6 @@ proof fn items_by_zone(shown: Zoned, screen: [Entry]) {
     prove every other: Zone {
       shown.items_in(other).filter(entry => entry.zone == zone)
         == if other == zone { shown.items_in(other) } else { [] }
-    } by {
-      if other != zone {
-        filter_none(shown.items_in(other), entry => entry.zone == zone)
-      }
     }
   }
 }
